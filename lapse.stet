@@ -6,6 +6,7 @@ import ./rules/currency
 
 pub type Entry = currency.Entry
 pub type EntryDate = currency.EntryDate
+pub type LapseDate = currency.LapseDate
 pub type Count = currency.Count
 pub type Days = currency.Days
 pub type Months = currency.Months

@@ -1,5 +1,7 @@
 // Works out from a logbook when a privilege lapses.
 
+part laws
+
 import time { Date }
 
 // A window or a lead is at most a century, and an entry is more than a century from either end of
@@ -7,6 +9,7 @@ import time { Date }
 pub type Days = Int where 0 <= it <= 36_500
 pub type Months = Int where 0 <= it <= 1200
 pub type EntryDate = Date where 101 <= it.year <= 9898
+pub type LapseDate = Date where 101 <= it.year
 
 pub type Count = Int where it >= 1
 
@@ -25,9 +28,34 @@ pub data Requirement { activities: List<Text>, count: Count, window: Window }
 // A pilot is current while all of the requirements are met.
 pub data Privilege { name: Text, requirements: List<Requirement> } where not requirements.is_empty()
 
+// Currency as an examiner would check it, for one day. Entries aren't left out for being later
+// than that day, so it's only meant for today and the days to come.
+pub spec fn Privilege.is_current_on(self, logbook: [Entry], day: Date) -> Bool {
+  every requirement in @requirements { requirement.total_on(logbook, day) >= requirement.count }
+}
+
+spec fn Requirement.total_on(self, logbook: [Entry], day: Date) -> Int {
+  logbook.sum(entry => @counted_on(entry, day))
+}
+
+spec fn Requirement.counted_on(self, entry: Entry, day: Date) -> Int {
+  if @activities.has(entry.activity) and @window.covers(entry.date, day) { entry.count } else { 0 }
+}
+
+spec fn Window.covers(self, flown: Date, day: Date) -> Bool {
+  match self {
+    :days(days) => time.epoch_day(day) - time.epoch_day(flown) < days
+    :calendar_months(months) => (day.year - flown.year) * 12 + day.month - flown.month <= months
+  }
+}
+
+spec fn is_before(day: Date, lapse: Date?) -> Bool { lapse is some(date) and day < date }
+
 // Returns the first day on which the pilot isn't current, or none if the logbook has never been
 // enough. The entries may be in any order.
-pub fn Privilege.lapse_date(self, logbook: [Entry]) -> Date? {
+pub fn Privilege.lapse_date(self, logbook: [Entry]) -> LapseDate? {
+  claim every day: Date { @is_current_on(logbook, day) == is_before(day, result) }
+
   var earliest = try @requirements[0].lapse_date(logbook)
   for requirement in @requirements[1..] {
     lapse = try requirement.lapse_date(logbook)
@@ -38,13 +66,41 @@ pub fn Privilege.lapse_date(self, logbook: [Entry]) -> Date? {
 }
 
 // What one entry gives toward a requirement, and the first day on which it no longer does.
-data Credit { count: Count, expires: Date }
+data Credit { count: Count, expires: LapseDate }
+
+spec fn unexpired(credits: [Credit], day: Date) -> Int {
+  credits.sum(credit => if day < credit.expires { credit.count } else { 0 })
+}
+
+// Among sorted credits, the one at `at` and all that follow it count until it expires. From then
+// on, only some of those that follow it can.
+proof fn split_at(credits: [Credit], at: Int, day: Date) {
+  require 0 <= at < credits.size
+  require every i in 0..at { credits[i].expires <= credits[at].expires }
+  require every i in at..credits.size { credits[at].expires <= credits[i].expires }
+
+  claim if day < credits[at].expires {
+    unexpired(credits, day) >= credits[at..].sum(credit => credit.count)
+  } else {
+    unexpired(credits, day) <= credits[at + 1..].sum(credit => credit.count)
+  }
+
+  prove unexpired(credits, day) == unexpired(credits[..at], day) + unexpired(credits[at..], day)
+  prove unexpired(credits, day)
+    == unexpired(credits[..at + 1], day) + unexpired(credits[at + 1..], day)
+}
 
 // The newest entries that add up to the count keep the requirement met, until the oldest of them
 // expires.
-fn Requirement.lapse_date(self, logbook: [Entry]) -> Date? {
+fn Requirement.lapse_date(self, logbook: [Entry]) -> LapseDate? {
+  claim every day: Date {
+    (@total_on(logbook, day) >= @count) == is_before(day, result)
+  }
+
   var credits = List<Credit>()
-  for entry in logbook {
+  for at, entry in logbook {
+    invariant every day: Date { unexpired(credits, day) == @total_on(logbook[..at], day) }
+
     if @activities.has(entry.activity) {
       credits.push(Credit { count: entry.count, expires: @window.expiry(entry.date) })
     }
@@ -53,8 +109,20 @@ fn Requirement.lapse_date(self, logbook: [Entry]) -> Date? {
   credits.sort_by(credit => credit.expires)
 
   var missing: Int = @count
-  for credit in reverse credits {
-    if credit.count >= missing { return credit.expires }
+  prove every day: Date { unexpired(credits, day) == @total_on(logbook, day) }
+  for at, credit in reverse credits {
+    invariant missing >= 1 and missing == @count - credits[at..].sum(newer => newer.count)
+
+    if credit.count >= missing {
+      prove every day: Date {
+        (unexpired(credits, day) >= @count) == (day < credit.expires)
+      } by {
+        split_at(credits, at, day)
+      }
+
+      return credit.expires
+    }
+
     missing -= credit.count
   }
 
@@ -62,7 +130,9 @@ fn Requirement.lapse_date(self, logbook: [Entry]) -> Date? {
 }
 
 // Returns the first day on which an entry of this date no longer counts.
-fn Window.expiry(self, flown: EntryDate) -> Date {
+fn Window.expiry(self, flown: EntryDate) -> LapseDate {
+  claim every day: Date { @covers(flown, day) == (day < result) }
+
   expires = match self {
     :days(days) => flown.plus_days(days)
     :calendar_months(months) => flown.with_day(1).plus_months(months + 1)
