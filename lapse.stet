@@ -2,7 +2,7 @@
 
 pub module
 
-import idmap { Id, IdMap }
+import idmap { Groups, Id, IdMap }
 import time { Date }
 import ./rules/currency
 
@@ -19,8 +19,35 @@ pub type Privilege = currency.Privilege
 // An id belongs to the tracker that gave it out. Once its owner is removed, it finds nothing.
 pub type PilotId = Id<Pilot>
 pub type PrivilegeId = Id<Privilege>
+pub type ReminderId = Id<Reminder>
 
 pub type Pilot { name: Text, logbook: List<Entry> = [] }
+
+// What a reminder's action is told. `days_left` is 0 or less if the privilege has already lapsed.
+pub data Notice {
+  reminder: ReminderId,
+  pilot: PilotId,
+  pilot_name: Text,
+  privilege: PrivilegeId,
+  privilege_name: Text,
+  lapse_date: Date,
+  days_left: Int,
+}
+
+// What an action fails with if its notice didn't get through.
+pub data NotSent { reason: Text }
+
+pub type Notify = later fn(Notice) fails NotSent
+
+pub type Reminder { lead: Days, notify: Notify, lapse_date: LapseDate? }
+
+// Returns the day that the reminder is set for, or none if it isn't pending.
+fn Reminder.fires_on(self) -> Date? {
+  lapse = try @lapse_date
+  lapse.plus_days(-@lead) else panic("a lapse date is more than a lead from the calendar's start")
+}
+
+pub data Pending { reminder: ReminderId, pilot: PilotId, privilege: PrivilegeId, fires_on: Date }
 
 // Why a call was refused. It has then changed nothing.
 pub type Refusal = unknown_pilot | unknown_privilege | entry_in_future(Date)
@@ -35,8 +62,14 @@ Refusal is Shown {
   }
 }
 
-// One operator's pilots and privileges.
-pub type Tracker { pilots: IdMap<Pilot> = IdMap.new(), privileges: IdMap<Privilege> = IdMap.new() }
+// One operator's pilots, privileges and reminders.
+pub type Tracker {
+  pilots: IdMap<Pilot> = IdMap.new(),
+  privileges: IdMap<Privilege> = IdMap.new(),
+  reminders: IdMap<Reminder> = IdMap.new(),
+  by_pilot: Groups<Pilot, Reminder> = Groups.new(),
+  by_privilege: Groups<Privilege, Reminder> = Groups.new(),
+}
 
 pub fn Tracker.new() -> Tracker { Tracker {} }
 
@@ -48,7 +81,8 @@ pub fn Tracker.add_privilege(edit self, take privilege: Privilege) -> PrivilegeI
   @privileges.add(privilege)
 }
 
-// Adds entries of any past dates, or today's, to a pilot's logbook.
+// Adds entries of any past dates, or today's, to a pilot's logbook, and moves that pilot's
+// reminders to match. Each call reads the whole logbook, so pass a long history in one.
 pub fn Tracker.log(edit self, pilot: PilotId, entries: [Entry], today: Date) fails Refusal {
   if not @pilots.has(pilot) { fail :unknown_pilot }
 
@@ -58,6 +92,11 @@ pub fn Tracker.log(edit self, pilot: PilotId, entries: [Entry], today: Date) fai
   }
 
   @pilots.at(pilot).logbook.extend(entries)
+  for reminder in @by_pilot.members_of(pilot) {
+    privilege = @by_privilege.owner_of(reminder) else panic("every reminder has a privilege")
+    lapse_date = @privileges.at(privilege).lapse_date(@pilots.at(pilot).logbook)
+    @reminders.at(reminder).lapse_date = lapse_date
+  }
 }
 
 // Returns the first day on which the pilot isn't current, which may have passed, or none if the
@@ -67,4 +106,56 @@ pub fn Tracker.lapse_date(self, pilot: PilotId, privilege: PrivilegeId) -> Lapse
   if not @pilots.has(pilot) { fail :unknown_pilot }
   if not @privileges.has(privilege) { fail :unknown_privilege }
   @privileges.at(privilege).lapse_date(@pilots.at(pilot).logbook)
+}
+
+// Registers a reminder to call `notify` `lead` days before the pilot's privilege lapses.
+pub fn Tracker.add_reminder(
+  edit self,
+  pilot: PilotId,
+  privilege: PrivilegeId,
+  lead: Days,
+  take notify: Notify,
+) -> ReminderId fails Refusal {
+  lapse_date = @lapse_date(pilot, privilege)
+  reminder = @reminders.add(Reminder { lead, notify, lapse_date })
+  @by_pilot.put(pilot, reminder)
+  @by_privilege.put(privilege, reminder)
+  reminder
+}
+
+// Lists the reminders that are set for a day, earliest first.
+pub fn Tracker.pending(self) -> List<Pending> {
+  var pending = List<Pending>()
+  for reminder in @reminders.ids() {
+    fires_on = @reminders.at(reminder).fires_on() else continue
+    pilot = @by_pilot.owner_of(reminder) else panic("every reminder has a pilot")
+    privilege = @by_privilege.owner_of(reminder) else panic("every reminder has a privilege")
+    pending.push(Pending { reminder, pilot, privilege, fires_on })
+  }
+
+  pending.sort_by(each => each.fires_on)
+  pending
+}
+
+// Returns false if there was no such reminder.
+pub fn Tracker.remove_reminder(edit self, reminder: ReminderId) -> Bool {
+  _ = @by_pilot.remove_member(reminder)
+  _ = @by_privilege.remove_member(reminder)
+  @reminders.remove(reminder) is not none
+}
+
+// Removes a pilot, with their logbook and reminders. Returns false if there was no such pilot.
+pub fn Tracker.remove_pilot(edit self, pilot: PilotId) -> Bool {
+  while @by_pilot.members_of(pilot).last() is some(reminder) { _ = @remove_reminder(reminder) }
+  @pilots.remove(pilot) is not none
+}
+
+// Removes a privilege, with every pilot's reminders for it. The logbooks keep their entries.
+// Returns false if there was no such privilege.
+pub fn Tracker.remove_privilege(edit self, privilege: PrivilegeId) -> Bool {
+  while @by_privilege.members_of(privilege).last() is some(reminder) {
+    _ = @remove_reminder(reminder)
+  }
+
+  @privileges.remove(privilege) is not none
 }

@@ -1,5 +1,6 @@
 import idmap { Id }
 import lapse { Count, Entry, Privilege, Requirement, Tracker }
+import runs
 import time { Date }
 
 const today = Date { year: 2027, month: 1, day: 7 }
@@ -46,4 +47,65 @@ test "an id that wasn't given out is refused" {
   expect tracker.log(Id.from_number(99), [], today) fails :unknown_pilot
   expect tracker.lapse_date(Id.from_number(99), privilege) fails :unknown_pilot
   expect tracker.lapse_date(ann, Id.from_number(99)) fails :unknown_privilege
+}
+
+fn ignore(_notice: lapse.Notice) {}
+
+fn schedule(tracker: Tracker) -> List<(lapse.ReminderId, Text)> {
+  tracker.pending().map(each => (each.reminder, "{each.fires_on}"))
+}
+
+test "a late entry moves every pending reminder for its privilege" {
+  runs.keeping(() => {
+    var tracker = Tracker.new()
+    ann = tracker.add_pilot("Ann")
+    privilege = tracker.add_privilege(passengers())
+    week = tracker.add_reminder(ann, privilege, 7, ignore)
+    expect schedule(tracker) == []
+
+    tracker.log(ann, [landings("2026-10-20", 3)], today)
+    month = tracker.add_reminder(ann, privilege, 30, ignore)
+    expect schedule(tracker) == [(month, "2026-12-19"), (week, "2027-01-11")]
+
+    // Neither of these changes which landing is the third newest.
+    tracker.log(ann, [landings("2026-01-01", 5), landings("2026-12-24", 2)], today)
+    expect schedule(tracker) == [(month, "2026-12-19"), (week, "2027-01-11")]
+
+    tracker.log(ann, [landings("2026-12-01", 1)], today)
+    expect schedule(tracker) == [(month, "2027-01-30"), (week, "2027-02-22")]
+  })
+}
+
+test "removing a pilot or a privilege removes its reminders, and no others" {
+  runs.keeping(() => {
+    var tracker = Tracker.new()
+    pilots = [tracker.add_pilot("Ann"), tracker.add_pilot("Bo")]
+    privileges = [tracker.add_privilege(passengers()), tracker.add_privilege(passengers())]
+    for pilot in pilots {
+      tracker.log(pilot, [landings("2026-10-20", 3)], today)
+      for privilege in privileges { _ = tracker.add_reminder(pilot, privilege, 7, ignore) }
+    }
+
+    expect tracker.remove_pilot(pilots[0]) and not tracker.remove_pilot(pilots[0])
+    expect tracker.pending().map(each => each.pilot) == [pilots[1], pilots[1]]
+    expect tracker.add_reminder(pilots[0], privileges[0], 7, ignore) fails :unknown_pilot
+
+    expect tracker.remove_privilege(privileges[0]) and not tracker.remove_privilege(privileges[0])
+    expect tracker.add_reminder(pilots[1], privileges[0], 7, ignore) fails :unknown_privilege
+    expect tracker.pending().map(each => each.privilege) == [privileges[1]]
+
+    last = tracker.pending()[0].reminder
+    expect tracker.remove_reminder(last) and not tracker.remove_reminder(last)
+    expect tracker.pending() == []
+  })
+}
+
+test "the longest lead fits before the earliest lapse date" {
+  runs.keeping(() => {
+    var tracker = Tracker.new()
+    ann = tracker.add_pilot("Ann")
+    reminder = tracker.add_reminder(ann, tracker.add_privilege(passengers()), 36_500, ignore)
+    tracker.log(ann, [landings("0101-01-01", 3)], today)
+    expect schedule(tracker) == [(reminder, "0001-04-25")]
+  })
 }
