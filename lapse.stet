@@ -39,12 +39,33 @@ pub data NotSent { reason: Text }
 
 pub type Notify = later fn(Notice) fails NotSent
 
-pub type Reminder { lead: Days, notify: Notify, lapse_date: LapseDate? }
+// The reminders whose actions failed in one call of `fire_due`. They're still pending.
+pub data Undelivered { failures: List<Failure> }
+pub data Failure { notice: Notice, reason: Text }
+
+Undelivered is Shown {
+  fn text(self) -> Text {
+    lines = @failures.map(Failure { notice, reason } => {
+      "couldn't remind {notice.pilot_name} about {notice.privilege_name}: {reason}"
+    })
+
+    lines.join("; ")
+  }
+}
+
+// `fired_for` is the lapse date in its last notice, so a new lapse date makes it pending again.
+pub type Reminder { lead: Days, notify: Notify, lapse_date: LapseDate?, fired_for: Date? }
 
 // Returns the day that the reminder is set for, or none if it isn't pending.
 fn Reminder.fires_on(self) -> Date? {
   lapse = try @lapse_date
+  if @fired_for == lapse { return none }
   lapse.plus_days(-@lead) else panic("a lapse date is more than a lead from the calendar's start")
+}
+
+fn Reminder.fire(edit self, notice: Notice) fails NotSent {
+  @notify(notice)
+  @fired_for = notice.lapse_date
 }
 
 pub data Pending { reminder: ReminderId, pilot: PilotId, privilege: PrivilegeId, fires_on: Date }
@@ -108,16 +129,19 @@ pub fn Tracker.lapse_date(self, pilot: PilotId, privilege: PrivilegeId) -> Lapse
   @privileges.at(privilege).lapse_date(@pilots.at(pilot).logbook)
 }
 
-// Registers a reminder to call `notify` `lead` days before the pilot's privilege lapses.
+// Registers a reminder to call `notify` `lead` days before the pilot's privilege lapses, once
+// for each lapse date. After a restart, pass the lapse date in its last notice as `fired_for`, so
+// that the notice isn't sent again.
 pub fn Tracker.add_reminder(
   edit self,
   pilot: PilotId,
   privilege: PrivilegeId,
   lead: Days,
   take notify: Notify,
+  fired_for: Date? = none,
 ) -> ReminderId fails Refusal {
   lapse_date = @lapse_date(pilot, privilege)
-  reminder = @reminders.add(Reminder { lead, notify, lapse_date })
+  reminder = @reminders.add(Reminder { lead, notify, lapse_date, fired_for })
   @by_pilot.put(pilot, reminder)
   @by_privilege.put(privilege, reminder)
   reminder
@@ -135,6 +159,34 @@ pub fn Tracker.pending(self) -> List<Pending> {
 
   pending.sort_by(each => each.fires_on)
   pending
+}
+
+// Calls the action of each reminder that's set for today or earlier, earliest first. If some of
+// them fail, the rest are still called, and the next call tries those again.
+pub fn Tracker.fire_due(edit self, today: Date) fails Undelivered uses tasks {
+  var failures = List<Failure>()
+  for due in @pending() {
+    if due.fires_on > today { break }
+    notice = @notice(due, today)
+    @reminders.at(due.reminder).fire(notice) catch NotSent { reason } {
+      failures.push(Failure { notice, reason })
+    }
+  }
+
+  if not failures.is_empty() { fail Undelivered { failures } }
+}
+
+fn Tracker.notice(self, due: Pending, today: Date) -> Notice {
+  lapse_date = @reminders.at(due.reminder).lapse_date else panic("a pending reminder has a date")
+  Notice {
+    reminder: due.reminder,
+    pilot: due.pilot,
+    pilot_name: @pilots.at(due.pilot).name,
+    privilege: due.privilege,
+    privilege_name: @privileges.at(due.privilege).name,
+    lapse_date,
+    days_left: time.days_between(today, lapse_date),
+  }
 }
 
 // Returns false if there was no such reminder.

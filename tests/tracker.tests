@@ -1,22 +1,8 @@
 import idmap { Id }
-import lapse { Count, Entry, Privilege, Requirement, Tracker }
+import lapse { Tracker }
 import runs
 import time { Date }
-
-const today = Date { year: 2027, month: 1, day: 7 }
-
-fn day(text: Str) -> Date { Date.parse(text) else panic("a test's dates are valid") }
-
-fn landings(date: Str, count: Count) -> Entry {
-  Entry { date: day(date), activity: "landing", count }
-}
-
-fn passengers() -> Privilege {
-  Privilege {
-    name: "passengers",
-    requirements: [Requirement { activities: ["landing"], count: 3, window: :days(90) }],
-  }
-}
+import ./club { day, landings, passengers, today }
 
 test "a backdated entry extends only its own pilot's privilege" {
   var tracker = Tracker.new()

@@ -1,0 +1,106 @@
+import lapse { Notice, PilotId, PrivilegeId, Tracker }
+import runs
+import ./club { Mail, Outbox, day, landings, mail, passengers, today }
+
+with Mail = Outbox {}
+
+// The pilot's privilege lapses on 2027-01-18.
+fn enroll(edit tracker: Tracker, name: Str) -> (PilotId, PrivilegeId) {
+  pilot = tracker.add_pilot(name)
+  tracker.log(pilot, [landings("2026-10-20", 3)], today)
+  (pilot, tracker.add_privilege(passengers()))
+}
+
+test "a reminder fires on its day, and only once" {
+  runs.keeping(() => {
+    var tracker = Tracker.new()
+    (pilot, privilege) = enroll(edit tracker, "Ann")
+    reminder = tracker.add_reminder(pilot, privilege, 7, mail)
+    tracker.fire_due(day("2027-01-10"))
+    expect Mail.sent == []
+
+    notice = Notice {
+      reminder,
+      pilot,
+      pilot_name: "Ann",
+      privilege,
+      privilege_name: "passengers",
+      lapse_date: day("2027-01-18"),
+      days_left: 7,
+    }
+
+    for date in ["2027-01-11", "2027-01-11", "2027-01-12", "2028-01-01"] {
+      tracker.fire_due(day(date))
+      expect Mail.sent == [notice] and tracker.pending() == []
+    }
+  })
+}
+
+test "a late entry that restores currency stops a reminder that was overdue" {
+  runs.keeping(() => {
+    var tracker = Tracker.new()
+    (pilot, privilege) = enroll(edit tracker, "Ann")
+    _ = tracker.add_reminder(pilot, privilege, 7, mail)
+    tracker.log(pilot, [landings("2027-01-02", 3)], day("2027-01-20"))
+    tracker.fire_due(day("2027-01-20"))
+    expect Mail.sent == []
+    expect tracker.pending().map(each => each.fires_on) == [day("2027-03-26")]
+  })
+}
+
+test "a reminder that has fired is set again only by a new lapse date" {
+  runs.keeping(() => {
+    var tracker = Tracker.new()
+    (pilot, privilege) = enroll(edit tracker, "Ann")
+    _ = tracker.add_reminder(pilot, privilege, 14, mail)
+    tracker.fire_due(today)
+    tracker.log(pilot, [landings("2027-01-02", 2)], today)
+    expect tracker.pending() == []
+
+    tracker.log(pilot, [landings("2027-01-02", 1)], today)
+    tracker.fire_due(day("2027-03-19"))
+    expect Mail.sent.map(notice => notice.lapse_date) == [day("2027-01-18"), day("2027-04-02")]
+  })
+}
+
+test "reminders that were missed fire late, earliest first" {
+  runs.keeping(() => {
+    var tracker = Tracker.new()
+    (pilot, privilege) = enroll(edit tracker, "Ann")
+    last = tracker.add_reminder(pilot, privilege, 0, mail)
+    first = tracker.add_reminder(pilot, privilege, 30, mail)
+    tracker.fire_due(day("2027-01-20"))
+    expect Mail.sent.map(notice => (notice.reminder, notice.days_left)) == [(first, -2), (last, -2)]
+  })
+}
+
+test "an action that fails holds up no other, and is tried again" {
+  runs.keeping(() => {
+    var tracker = Tracker.new()
+    for name in ["Ann", "Bo"] {
+      (pilot, privilege) = enroll(edit tracker, name)
+      _ = tracker.add_reminder(pilot, privilege, 14, mail)
+    }
+
+    Mail.unreachable = ["Ann"]
+    var message = ""
+    tracker.fire_due(today) catch problem { message = "{problem}" }
+    expect message == "couldn't remind Ann about passengers: mailbox full"
+    expect Mail.sent.map(notice => notice.pilot_name) == ["Bo"]
+
+    Mail.unreachable = []
+    tracker.fire_due(today)
+    expect Mail.sent.map(notice => notice.pilot_name) == ["Bo", "Ann"]
+  })
+}
+
+test "a notice from before a restart isn't sent again" {
+  runs.keeping(() => {
+    var tracker = Tracker.new()
+    (pilot, privilege) = enroll(edit tracker, "Ann")
+    _ = tracker.add_reminder(pilot, privilege, 14, mail, fired_for: day("2027-01-18"))
+    stale = tracker.add_reminder(pilot, privilege, 14, mail, fired_for: day("2026-11-30"))
+    tracker.fire_due(today)
+    expect Mail.sent.map(notice => notice.reminder) == [stale]
+  })
+}
