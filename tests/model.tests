@@ -1,0 +1,193 @@
+// Compares a Tracker with a plain model, which counts entries day by day and stores no lapse date.
+
+import lapse { Entry, PilotId, Privilege, PrivilegeId, ReminderId, Requirement, Tracker, Window }
+import runs
+import time { Date }
+import ./club { Mail, Outbox, mail }
+
+with Mail = Outbox {}
+
+// With few values, random steps often meet.
+type Slot = Int where 0 <= it <= 1
+type Few = Int where 1 <= it <= 3
+type Span = Int where 0 <= it <= 40
+type Activity = landing | night | approach
+data Need { activity: Activity, other: Activity, count: Few, span: Span, is_in_months: Bool }
+data Flight { activity: Activity, count: Few, days_ago: Span }
+
+type Step =
+  | log(Slot, Flight, Flight)
+  | remind(Slot, Slot, Span)
+  | forget(Span)
+  | replace_pilot(Slot)
+  | replace_privilege(Slot, Need, Need?)
+  | wait(Span)
+  | fire(Slot?)  // Mail to this pilot fails.
+
+data ModelReminder {
+  id: ReminderId,
+  pilot: Slot,
+  privilege: Slot,
+  lead: Int,
+  told: List<Date> = [],
+}
+
+const start = Date { year: 2027, month: 12, day: 20 }
+
+fn shift(date: Date, days: Int) -> Date { date.plus_days(days) else panic("it stays near 2028") }
+
+fn privilege_of(first: Need, second: Need?) -> Privilege {
+  var needs: List<Need> = [first]
+  if second is some(need) { needs.push(need) }
+  requirements = needs.map(need => Requirement {
+    activities: [need.activity.name, need.other.name],
+    count: need.count,
+    window: if need.is_in_months { :calendar_months(need.span % 3) } else { :days(need.span) },
+  })
+
+  Privilege { name: "privilege", requirements }
+}
+
+fn counts_on(window: Window, flown: Date, day: Date) -> Bool {
+  match window {
+    :days(days) => flown > shift(day, -days)
+    :calendar_months(months) => flown.year_month().months_until(day.year_month()) <= months
+  }
+}
+
+fn is_current(privilege: Privilege, logbook: [Entry], day: Date) -> Bool {
+  privilege.requirements.all(need => {
+    counted = logbook.filter(entry => {
+      need.activities.has(entry.activity) and counts_on(need.window, entry.date, day)
+    })
+
+    counted.sum(entry => entry.count) >= need.count
+  })
+}
+
+fn first_day_not_current(privilege: Privilege, logbook: [Entry]) -> Date? {
+  var day = shift(start, -41)  // This is before every entry.
+  if not is_current(privilege, logbook, day) { return none }
+  while is_current(privilege, logbook, day) { day = shift(day, 1) }
+  day
+}
+
+// A tracker and its model, each with two pilots and two privileges.
+type Club {
+  tracker: Tracker,
+  pilot_ids: List<PilotId>,
+  privilege_ids: List<PrivilegeId>,
+  today: Date = start,
+  logbooks: List<List<Entry>> = [[], []],
+  privileges: List<Privilege>,
+  reminders: List<ModelReminder> = [],
+}
+
+// Each pilot starts with a reminder for each privilege, so that short runs have some to fire.
+fn Club.new(one: Need, other: Need, lead: Span) -> Club {
+  var tracker = Tracker.new()
+  privileges: List<Privilege> = [privilege_of(one, none), privilege_of(other, one)]
+  pilot_ids = ["0", "1"].map(name => tracker.add_pilot(name))
+  privilege_ids = privileges.map(privilege => tracker.add_privilege(privilege))
+  var club = Club { tracker, pilot_ids, privilege_ids, privileges }
+  for pilot in 0..2 {
+    for privilege in 0..2 { club.take_step(:remind(pilot, privilege, lead)) }
+  }
+
+  club
+}
+
+fn Club.lapse_of(self, reminder: ModelReminder) -> Date? {
+  first_day_not_current(@privileges[reminder.privilege], @logbooks[reminder.pilot])
+}
+
+fn Club.take_step(edit self, step: Step) {
+  match step {
+    :log(pilot, one, other) => {
+      entries = [one, other].map(Flight { activity, count, days_ago } => {
+        Entry { date: shift(@today, -days_ago), activity: activity.name, count }
+      })
+
+      @tracker.log(@pilot_ids[pilot], entries, @today)
+      @logbooks[pilot].extend(entries)
+    }
+    :remind(pilot, privilege, lead) => {
+      id = @tracker.add_reminder(@pilot_ids[pilot], @privilege_ids[privilege], lead, mail)
+      @reminders.push(ModelReminder { id, pilot, privilege, lead })
+    }
+    :forget(at) => {
+      if at < @reminders.size { expect @tracker.remove_reminder(@reminders.remove(at).id) }
+    }
+    :replace_pilot(pilot) => {
+      expect @tracker.remove_pilot(@pilot_ids[pilot])
+      @pilot_ids[pilot] = @tracker.add_pilot("{pilot}")
+      @logbooks[pilot].clear()
+      @reminders.retain(reminder => reminder.pilot != pilot)
+    }
+    :replace_privilege(privilege, first, second) => {
+      expect @tracker.remove_privilege(@privilege_ids[privilege])
+      @privileges[privilege] = privilege_of(first, second)
+      @privilege_ids[privilege] = @tracker.add_privilege(@privileges[privilege])
+      @reminders.retain(reminder => reminder.privilege != privilege)
+    }
+    :wait(days) => @today = shift(@today, days)
+    :fire(unreachable) => @fire(unreachable)
+  }
+}
+
+fn Club.fire(edit self, unreachable: Slot?) {
+  var to_send = Set<(ReminderId, Date)>(), to_fail = Set<ReminderId>()
+  for at in 0..@reminders.size {
+    reminder = copy @reminders[at]
+    lapse = @lapse_of(reminder) else continue
+    horizon = shift(@today, reminder.lead)
+    if is_current(@privileges[reminder.privilege], @logbooks[reminder.pilot], horizon) { continue }
+    if reminder.told.has(lapse) { continue }
+    if unreachable == reminder.pilot {
+      to_fail.add(reminder.id)
+    } else {
+      to_send.add((reminder.id, lapse))
+      @reminders[at].told.push(lapse)
+    }
+  }
+
+  Mail.sent = []
+  Mail.unreachable = if unreachable is some(pilot) { ["{pilot}"] } else { [] }
+  var failed = Set<ReminderId>()
+  @tracker.fire_due(@today) catch problem {
+    failed = Set.of(problem.failures.map(failure => failure.notice.reminder))
+  }
+
+  expect Set.of(Mail.sent.map(notice => (notice.reminder, notice.lapse_date))) == to_send
+  expect Mail.sent.size == to_send.size and failed == to_fail
+}
+
+fn Club.compare_pending(self) {
+  var expected = Set<lapse.Pending>()
+  for reminder in @reminders {
+    pilot = @pilot_ids[reminder.pilot]
+    privilege = @privilege_ids[reminder.privilege]
+    lapse_date = @lapse_of(reminder)
+    expect @tracker.lapse_date(pilot, privilege) == lapse_date
+    if lapse_date is some(date) and not reminder.told.has(date) {
+      fires_on = shift(date, -reminder.lead)
+      expected.add(lapse.Pending { reminder: reminder.id, pilot, privilege, fires_on })
+    }
+  }
+
+  pending = @tracker.pending()
+  expect Set.of(pending) == expected and pending.size == expected.size
+  expect pending.map(each => each.fires_on).is_sorted()
+}
+
+test "a tracker agrees with the model" (one: Need, other: Need, lead: Span, steps: List<Step>) {
+  runs.keeping(() => {
+    var club = Club.new(one, other, lead)
+    for step in steps {
+      club.take_step(step)
+      club.compare_pending()
+    }
+
+    club.fire(none)
+  })
+}
