@@ -3,7 +3,7 @@
 pub module
 
 import idmap { Groups, Id, IdMap }
-import time { Date }
+import time { Date, days_between }
 import ./rules/currency
 
 pub type Entry = currency.Entry
@@ -56,14 +56,27 @@ Undelivered is Shown {
 // `fired_for` is the lapse date in its last notice, so a new lapse date makes it pending again.
 pub type Reminder { lead: Days, notify: Notify, lapse_date: LapseDate?, fired_for: Date? }
 
+spec fn Reminder.is_pending(self) -> Bool { @lapse_date is some(date) and @fired_for != date }
+
+spec fn Reminder.is_due(self, today: Date) -> Bool {
+  @is_pending()
+    and @lapse_date is some(date)
+    and time.epoch_day(date) - time.epoch_day(today) <= @lead
+}
+
 // Returns the day that the reminder is set for, or none if it isn't pending.
 fn Reminder.fires_on(self) -> Date? {
+  claim (result is not none) == @is_pending()
+  claim if result is some(day) and @lapse_date is some(date) { days_between(day, date) == @lead }
+
   lapse = try @lapse_date
   if @fired_for == lapse { return none }
   lapse.plus_days(-@lead) else panic("a lapse date is more than a lead from the calendar's start")
 }
 
 fn Reminder.fire(edit self, notice: Notice) fails NotSent {
+  claim @fired_for == if succeeds { some(notice.lapse_date) } else { old @fired_for }
+
   @notify(notice)
   @fired_for = notice.lapse_date
 }
@@ -91,6 +104,17 @@ pub type Tracker {
   by_pilot: Groups<Pilot, Reminder> = Groups.new(),
   by_privilege: Groups<Privilege, Reminder> = Groups.new(),
 }
+  claim @by_pilot.joins(@pilots, @reminders) and @by_privilege.joins(@privileges, @reminders)
+
+  // Every reminder has both owners, and the lapse date that the whole logbook gives.
+  claim every reminder: ReminderId {
+    if @reminders.has(reminder) {
+      @by_pilot.owner_of(reminder) is some(pilot)
+        and @by_privilege.owner_of(reminder) is some(privilege)
+        and @reminders.at(reminder).lapse_date
+          == @privileges.at(privilege).lapse_date(@pilots.at(pilot).logbook)
+    }
+  }
 
 pub fn Tracker.new() -> Tracker { Tracker {} }
 
@@ -105,6 +129,12 @@ pub fn Tracker.add_privilege(edit self, take privilege: Privilege) -> PrivilegeI
 // Adds entries of any past dates, or today's, to a pilot's logbook, and moves that pilot's
 // reminders to match. Each call reads the whole logbook, so pass a long history in one.
 pub fn Tracker.log(edit self, pilot: PilotId, entries: [Entry], today: Date) fails Refusal {
+  claim succeeds == ((old @pilots).has(pilot) and entries.all(entry => entry.date <= today))
+  claim if fails { identical(self, old self) }
+  claim if succeeds {
+    @pilots.at(pilot).logbook == (old @pilots).at(pilot).logbook + entries
+  }
+
   if not @pilots.has(pilot) { fail :unknown_pilot }
 
   // A mistyped year would otherwise keep a pilot current, and silence the reminders, for years.
@@ -113,7 +143,17 @@ pub fn Tracker.log(edit self, pilot: PilotId, entries: [Entry], today: Date) fai
   }
 
   @pilots.at(pilot).logbook.extend(entries)
-  for reminder in @by_pilot.members_of(pilot) {
+  affected = @by_pilot.members_of(pilot)
+  for at, reminder in affected {
+    invariant every other: ReminderId {
+      if @by_pilot.owner_of(other) is some(owner)
+          and @by_privilege.owner_of(other) is some(its_privilege)
+          and not affected[at..].has(other) {
+        @reminders.at(other).lapse_date
+          == @privileges.at(its_privilege).lapse_date(@pilots.at(owner).logbook)
+      }
+    }
+
     privilege = @by_privilege.owner_of(reminder) else panic("every reminder has a privilege")
     lapse_date = @privileges.at(privilege).lapse_date(@pilots.at(pilot).logbook)
     @reminders.at(reminder).lapse_date = lapse_date
@@ -124,6 +164,11 @@ pub fn Tracker.log(edit self, pilot: PilotId, entries: [Entry], today: Date) fai
 // logbook has never been enough.
 pub fn Tracker.lapse_date(self, pilot: PilotId, privilege: PrivilegeId) -> LapseDate?
     fails Refusal {
+  claim succeeds == (@pilots.has(pilot) and @privileges.has(privilege))
+  claim if succeeds {
+    result == @privileges.at(privilege).lapse_date(@pilots.at(pilot).logbook)
+  }
+
   if not @pilots.has(pilot) { fail :unknown_pilot }
   if not @privileges.has(privilege) { fail :unknown_privilege }
   @privileges.at(privilege).lapse_date(@pilots.at(pilot).logbook)
@@ -140,6 +185,14 @@ pub fn Tracker.add_reminder(
   take notify: Notify,
   fired_for: Date? = none,
 ) -> ReminderId fails Refusal {
+  claim succeeds == (@pilots.has(pilot) and @privileges.has(privilege))
+  claim if succeeds {
+    @reminders.has(result)
+      and @reminders.at(result).lead == lead
+      and @by_pilot.owner_of(result) == pilot
+      and @by_privilege.owner_of(result) == privilege
+  }
+
   lapse_date = @lapse_date(pilot, privilege)
   reminder = @reminders.add(Reminder { lead, notify, lapse_date, fired_for })
   @by_pilot.put(pilot, reminder)
@@ -147,10 +200,38 @@ pub fn Tracker.add_reminder(
   reminder
 }
 
+// True if this names a reminder and its owners, and the day that's its lead before the lapse.
+spec fn Tracker.is_set_for(self, pending: Pending) -> Bool {
+  @reminders.has(pending.reminder)
+    and @by_pilot.owner_of(pending.reminder) == pending.pilot
+    and @by_privilege.owner_of(pending.reminder) == pending.privilege
+    and @reminders.at(pending.reminder).lapse_date is some(lapse)
+    and time.epoch_day(pending.fires_on)
+      == time.epoch_day(lapse) - @reminders.at(pending.reminder).lead
+}
+
 // Lists the reminders that are set for a day, earliest first.
 pub fn Tracker.pending(self) -> List<Pending> {
+  claim every each in result { @is_set_for(each) }
+  claim every j in 0..result.size {
+    every i in 0..j { result[i].fires_on <= result[j].fires_on }
+  }
+
+  claim every reminder: ReminderId {
+    if @reminders.has(reminder) and @reminders.at(reminder).is_pending() {
+      any each in result { each.reminder == reminder }
+    }
+  }
+
   var pending = List<Pending>()
-  for reminder in @reminders.ids() {
+  ids = @reminders.ids()
+  for at, reminder in ids {
+    invariant every other in ids[..at] {
+      if @reminders.at(other).is_pending() {
+        any each in pending { each.reminder == other }
+      }
+    }
+
     fires_on = @reminders.at(reminder).fires_on() else continue
     pilot = @by_pilot.owner_of(reminder) else panic("every reminder has a pilot")
     privilege = @by_privilege.owner_of(reminder) else panic("every reminder has a privilege")
@@ -164,8 +245,34 @@ pub fn Tracker.pending(self) -> List<Pending> {
 // Calls the action of each reminder that's set for today or earlier, earliest first. If some of
 // them fail, the rest are still called, and the next call tries those again.
 pub fn Tracker.fire_due(edit self, today: Date) fails Undelivered uses tasks {
+  // Nobody is reminded who will still be current when the lead has gone by.
+  claim before Reminder.fire(reminder, notice) {
+    every day: Date {
+      if (old @privileges).at(notice.privilege)
+          .is_current_on((old @pilots).at(notice.pilot).logbook, day) {
+        days_between(today, day) < reminder.lead
+      }
+    }
+  }
+
+  // If no action failed, nothing that's due is left.
+  claim if succeeds {
+    every reminder: ReminderId {
+      if @reminders.has(reminder) { not @reminders.at(reminder).is_due(today) }
+    }
+  }
+
   var failures = List<Failure>()
-  for due in @pending() {
+  pending = @pending()
+  for at, due in pending {
+    invariant every reminder: ReminderId {
+      if failures.is_empty()
+          and @reminders.has(reminder)
+          and @reminders.at(reminder).is_due(today) {
+        any each in pending[at..] { each.reminder == reminder }
+      }
+    }
+
     if due.fires_on > today { break }
     notice = @notice(due, today)
     @reminders.at(due.reminder).fire(notice) catch NotSent { reason } {
@@ -185,12 +292,16 @@ fn Tracker.notice(self, due: Pending, today: Date) -> Notice {
     privilege: due.privilege,
     privilege_name: @privileges.at(due.privilege).name,
     lapse_date,
-    days_left: time.days_between(today, lapse_date),
+    days_left: days_between(today, lapse_date),
   }
 }
 
 // Returns false if there was no such reminder.
 pub fn Tracker.remove_reminder(edit self, reminder: ReminderId) -> Bool {
+  claim every other: ReminderId {
+    @reminders.has(other) == ((old @reminders).has(other) and other != reminder)
+  }
+
   _ = @by_pilot.remove_member(reminder)
   _ = @by_privilege.remove_member(reminder)
   @reminders.remove(reminder) is not none
@@ -198,14 +309,39 @@ pub fn Tracker.remove_reminder(edit self, reminder: ReminderId) -> Bool {
 
 // Removes a pilot, with their logbook and reminders. Returns false if there was no such pilot.
 pub fn Tracker.remove_pilot(edit self, pilot: PilotId) -> Bool {
-  while @by_pilot.members_of(pilot).last() is some(reminder) { _ = @remove_reminder(reminder) }
+  claim not @pilots.has(pilot)
+  claim every reminder: ReminderId {
+    @reminders.has(reminder)
+      == ((old @reminders).has(reminder) and (old @by_pilot).owner_of(reminder) != pilot)
+  }
+
+  while @by_pilot.members_of(pilot).last() is some(reminder) {
+    invariant every other: ReminderId {
+      was = (old @by_pilot).owner_of(other)
+      @by_pilot.owner_of(other) == was or (was == pilot and not @reminders.has(other))
+    }
+
+    _ = @remove_reminder(reminder)
+  }
+
   @pilots.remove(pilot) is not none
 }
 
 // Removes a privilege, with every pilot's reminders for it. The logbooks keep their entries.
 // Returns false if there was no such privilege.
 pub fn Tracker.remove_privilege(edit self, privilege: PrivilegeId) -> Bool {
+  claim not @privileges.has(privilege)
+  claim every reminder: ReminderId {
+    @reminders.has(reminder)
+      == ((old @reminders).has(reminder) and (old @by_privilege).owner_of(reminder) != privilege)
+  }
+
   while @by_privilege.members_of(privilege).last() is some(reminder) {
+    invariant every other: ReminderId {
+      was = (old @by_privilege).owner_of(other)
+      @by_privilege.owner_of(other) == was or (was == privilege and not @reminders.has(other))
+    }
+
     _ = @remove_reminder(reminder)
   }
 
