@@ -2,6 +2,8 @@
 
 pub module
 
+must only panic explicitly
+
 import idmap { Groups, Id, IdMap }
 import time { Date, days_between }
 import ./rules/currency
@@ -284,6 +286,8 @@ pub fn Tracker.fire_due(edit self, today: Date) fails Undelivered uses tasks {
 }
 
 fn Tracker.notice(self, due: Pending, today: Date) -> Notice {
+  proved require @is_set_for(due)
+
   lapse_date = @reminders.at(due.reminder).lapse_date else panic("a pending reminder has a date")
   Notice {
     reminder: due.reminder,
@@ -316,6 +320,7 @@ pub fn Tracker.remove_pilot(edit self, pilot: PilotId) -> Bool {
   }
 
   while @by_pilot.members_of(pilot).last() is some(reminder) {
+    decreases @by_pilot.members_of(pilot).size
     invariant every other: ReminderId {
       was = (old @by_pilot).owner_of(other)
       @by_pilot.owner_of(other) == was or (was == pilot and not @reminders.has(other))
@@ -337,6 +342,7 @@ pub fn Tracker.remove_privilege(edit self, privilege: PrivilegeId) -> Bool {
   }
 
   while @by_privilege.members_of(privilege).last() is some(reminder) {
+    decreases @by_privilege.members_of(privilege).size
     invariant every other: ReminderId {
       was = (old @by_privilege).owner_of(other)
       @by_privilege.owner_of(other) == was or (was == privilege and not @reminders.has(other))
