@@ -1,5 +1,6 @@
-import lapse { Notice, PilotId, PrivilegeId, Tracker }
+import lapse { Notice, NotSent, PilotId, PrivilegeId, Tracker }
 import runs
+import tasks
 import ./club { Mail, Outbox, day, landings, mail, passengers, today }
 
 with Mail = Outbox {}
@@ -102,5 +103,23 @@ test "a notice from before a restart isn't sent again" {
     stale = tracker.add_reminder(pilot, privilege, 14, mail, fired_for: day("2026-11-30"))
     tracker.fire_due(today)
     expect Mail.sent.map(notice => notice.reminder) == [stale]
+  })
+}
+
+fn slow_mail(notice: Notice) fails NotSent {
+  if tasks.sleep(10s) is not :woke { fail NotSent { reason: "out of time" } }
+  mail(notice)
+}
+
+test "actions can wait, and a deadline leaves the rest pending" {
+  runs.keeping(() => {
+    var tracker = Tracker.new()
+    (pilot, privilege) = enroll(edit tracker, "Ann")
+    reminders = [30, 20, 14].map(lead => tracker.add_reminder(pilot, privilege, lead, slow_mail))
+    expect tasks.within(15s, () => tracker.fire_due(today)) fails lapse.Undelivered { .. }
+    expect tracker.pending().map(each => each.reminder) == reminders[1..]
+
+    tracker.fire_due(today)
+    expect Mail.sent.map(notice => notice.reminder) == reminders
   })
 }
