@@ -1,3 +1,56 @@
 # lapse
 
-A Stet package of reminders that fire before a pilot's privilege lapses.
+A Stet package of reminders that fire before a pilot's privilege lapses. You register pilots, privileges and reminders, and log entries as they arrive, however late. Each entry recomputes the pilot's lapse dates from the whole logbook, and moves their reminders to match.
+
+Add it to your project with `stet add PATH/TO/lapse club/lapse`. Then:
+
+```stet
+import club/lapse { Entry, Privilege, Requirement, Tracker }
+import runs
+import time { Date }
+
+fn main() {
+  // A tracker holds your actions, so it has to live inside this call.
+  runs.keeping(() => {
+    var tracker = Tracker.new()
+    landings = Requirement { activities: ["landing", "night landing"], count: 3, window: :days(90) }
+    passengers = tracker.add_privilege(Privilege { name: "passengers", requirements: [landings] })
+    ann = tracker.add_pilot("Ann")
+    _ = tracker.add_reminder(ann, passengers, 14, notice => {
+      Console.print("{notice.pilot_name}: {notice.privilege_name} lapses on {notice.lapse_date}")
+    })
+
+    today = Date { year: 2027, month: 1, day: 7 }
+    flown = Date { year: 2026, month: 10, day: 20 }
+    tracker.log(ann, [Entry { date: flown, activity: "landing", count: 3 }], today)
+    tracker.fire_due(today)  // Prints "Ann: passengers lapses on 2027-01-18".
+  })
+}
+```
+
+[demo/main.stet](demo/main.stet) is a longer program, in which a late entry heads off a reminder.
+
+| Call | What it does |
+|-|-|
+| `add_pilot(name)`, `add_privilege(privilege)` | Registers one, and returns its id. |
+| `add_reminder(pilot, privilege, lead, notify)` | Has `notify` called `lead` days before the lapse, once for each lapse date. |
+| `log(pilot, entries, today)` | Adds entries, in any order. It refuses them all if one is dated after today. |
+| `fire_due(today)` | Calls the actions that are due or overdue, earliest first. |
+| `lapse_date(pilot, privilege)` | Returns the first day without the privilege, or none if it was never earned. |
+| `pending()` | Lists the reminders that are set, with their dates. |
+| `remove_pilot(id)`, `remove_privilege(id)`, `remove_reminder(id)` | Removes one, along with any reminders that belong to it. |
+
+- **Privileges.** A pilot is current while all of a privilege's requirements are met. Each is a count of activities within `:days(n)` or `:calendar_months(n)`.
+- **Time.** The package reads no clock. Call `fire_due` at least once a day with your local date, after logging the entries that have arrived.
+- **Actions** may use ports and wait. Put any `with` that they need outside `runs.keeping`. One that doesn't get through should `fail lapse.NotSent { reason: "…" }`. It then stays pending, the others still fire, and `fire_due` fails with `Undelivered`, which lists them.
+- **Restarts.** A tracker isn't saved, and tasks can't share one. Rebuild it from your own records, and pass `add_reminder` the `lapse_date` of that reminder's last notice as `fired_for`, or the notice is sent again.
+
+## What's proved
+- A pilot has enough unexpired entries on every day before the lapse date, and on no day from then on.
+- A lapse date depends only on the qualifying entries, in any order, and more entries never move it earlier.
+- Every pending reminder is set for its lead before the lapse date that the whole logbook gives.
+- No reminder fires for a pilot who will still be current when its lead has gone by.
+- When `fire_due` succeeds, no due reminder is left pending.
+- Every reminder has a registered pilot and privilege. Removing either removes its reminders, and no others.
+
+The rest is only tested, mostly against a plain model: that each due action is really called, once for each lapse date and in order, what its notice says, and that a failed one is tried again. The ranges of dates, counts and leads are checked at run time, unless your own code proves them.
