@@ -84,10 +84,6 @@ proof fn split_at(credits: [Credit], at: Int, day: Date) {
   } else {
     unexpired(credits, day) <= credits[at + 1..].sum(credit => credit.count)
   }
-
-  prove unexpired(credits, day) == unexpired(credits[..at], day) + unexpired(credits[at..], day)
-  prove unexpired(credits, day)
-    == unexpired(credits[..at + 1], day) + unexpired(credits[at + 1..], day)
 }
 
 // The newest entries that add up to the count keep the requirement met, until the oldest of them

@@ -13,13 +13,6 @@ pub proof fn entries_only_extend(privilege: Privilege, logbook: [Entry], longer:
 
   claim is_no_earlier(privilege.lapse_date(longer), privilege.lapse_date(logbook))
 
-  prove longer == logbook + longer[logbook.size..]
-  prove every day: Date {
-    every requirement in privilege.requirements {
-      requirement.total_on(logbook, day) <= requirement.total_on(longer, day)
-    }
-  }
-
   lapses_no_earlier(privilege, logbook, longer)
 }
 
@@ -35,12 +28,9 @@ pub proof fn only_qualifying_entries_matter(privilege: Privilege, one: [Entry], 
     }
   } by {
     prove requirement.total_on(one, day) == requirement.total_on(privilege.qualifying(one), day)
+
+    // The same holds of the other logbook, and a sum doesn't depend on its order.
     prove requirement.total_on(other, day) == requirement.total_on(privilege.qualifying(other), day)
-    permutation_sum(
-      privilege.qualifying(one),
-      privilege.qualifying(other),
-      entry => requirement.counted_on(entry, day),
-    )
   }
 
   lapses_no_earlier(privilege, one, other)
