@@ -29,6 +29,20 @@ test "there's no lapse date until there are enough qualifying entries" {
   expect passengers.lapse_date(logbook) is none
 }
 
+test "the last landing has to come before the first one expires" {
+  passengers = needing(3, :days(90))
+  first = flew("2026-01-01", "landing", 2)
+  expect passengers.lapse_date([first, flew("2026-03-31", "landing")]) == day("2026-04-01")
+  expect passengers.lapse_date([first, flew("2026-04-01", "landing")]) is none
+}
+
+test "a window of zero days is never met" {
+  logbook = [flew("2027-01-05", "landing")]
+  expect needing(1, :days(0)).lapse_date(logbook) is none
+  expect needing(1, :days(1)).lapse_date(logbook) == day("2027-01-06")
+  expect needing(1, :calendar_months(0)).lapse_date(logbook) == day("2027-02-01")
+}
+
 test "calendar months run to the end of the last month" {
   six_months = needing(1, :calendar_months(6))
   expect six_months.lapse_date([flew("2027-01-01", "landing")]) == day("2027-08-01")
