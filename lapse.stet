@@ -137,6 +137,15 @@ pub fn Tracker.log(edit self, pilot: PilotId, entries: [Entry], today: Date) fai
     @pilots.at(pilot).logbook == (old @pilots).at(pilot).logbook + entries
   }
 
+  // Only a new lapse date sets a reminder again.
+  claim every reminder: ReminderId {
+    if (old @reminders).has(reminder) {
+      was = (old @reminders).at(reminder)
+      now = @reminders.at(reminder)
+      if now.lapse_date == was.lapse_date { now.is_pending() == was.is_pending() }
+    }
+  }
+
   if not @pilots.has(pilot) { fail :unknown_pilot }
 
   // A mistyped year would otherwise keep a pilot current, and silence the reminders, for years.
@@ -255,6 +264,12 @@ pub fn Tracker.fire_due(edit self, today: Date) fails Undelivered uses tasks {
         days_between(today, day) < reminder.lead
       }
     }
+  }
+
+  // A notice only names the end of currency that the pilot really had.
+  claim before Reminder.fire(_, notice) {
+    (old @privileges).at(notice.privilege)
+      .is_current_on((old @pilots).at(notice.pilot).logbook, currency.day_before(notice.lapse_date))
   }
 
   // If no action failed, nothing that's due is left.

@@ -28,8 +28,7 @@ pub data Requirement { activities: List<Text>, count: Count, window: Window }
 // A pilot is current while all of the requirements are met.
 pub data Privilege { name: Text, requirements: List<Requirement> } where not requirements.is_empty()
 
-// Currency as an examiner would check it, for one day. Entries aren't left out for being later
-// than that day, so it's only meant for today and the days to come.
+// Currency as an examiner would check it, for any one day.
 pub spec fn Privilege.is_current_on(self, logbook: [Entry], day: Date) -> Bool {
   every requirement in @requirements { requirement.total_on(logbook, day) >= requirement.count }
 }
@@ -39,7 +38,8 @@ spec fn Requirement.total_on(self, logbook: [Entry], day: Date) -> Int {
 }
 
 spec fn Requirement.counted_on(self, entry: Entry, day: Date) -> Int {
-  if @activities.has(entry.activity) and @window.covers(entry.date, day) { entry.count } else { 0 }
+  is_in_force = entry.date <= day and @window.covers(entry.date, day)
+  if @activities.has(entry.activity) and is_in_force { entry.count } else { 0 }
 }
 
 spec fn Window.covers(self, flown: Date, day: Date) -> Bool {
@@ -51,10 +51,15 @@ spec fn Window.covers(self, flown: Date, day: Date) -> Bool {
 
 spec fn is_before(day: Date, lapse: Date?) -> Bool { lapse is some(date) and day < date }
 
-// Returns the first day on which the pilot isn't current, or none if the logbook has never been
-// enough. The entries may be in any order.
+pub spec fn day_before(day: Date) -> Date { time.date_of_epoch_day(time.epoch_day(day) - 1) }
+
+// Returns the day after the last one on which the pilot is current, or none if there's no such day.
+// The entries may be in any order.
 pub fn Privilege.lapse_date(self, logbook: [Entry]) -> LapseDate? {
-  claim every day: Date { @is_current_on(logbook, day) == is_before(day, result) }
+  claim if result is some(lapse) { @is_current_on(logbook, day_before(lapse)) }
+  claim every day: Date {
+    if @is_current_on(logbook, day) { is_before(day, result) }
+  }
 
   var earliest = try @requirements[0].lapse_date(logbook)
   for requirement in @requirements[1..] {

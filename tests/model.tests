@@ -49,6 +49,7 @@ fn privilege_of(first: Need, second: Need?) -> Privilege {
 }
 
 fn counts_on(window: Window, flown: Date, day: Date) -> Bool {
+  if flown > day { return false }
   match window {
     :days(days) => flown > shift(day, -days)
     :calendar_months(months) => flown.year_month().months_until(day.year_month()) <= months
@@ -65,11 +66,10 @@ fn is_current(privilege: Privilege, logbook: [Entry], day: Date) -> Bool {
   })
 }
 
-fn first_day_not_current(privilege: Privilege, logbook: [Entry]) -> Date? {
-  var day = shift(start, -41)  // This is before every entry.
-  if not is_current(privilege, logbook, day) { return none }
-  while is_current(privilege, logbook, day) { day = shift(day, 1) }
-  day
+fn day_after_last_current(privilege: Privilege, logbook: [Entry]) -> Date? {
+  dates = logbook.map(entry => entry.date)
+  days = (try dates.min()).through(shift(try dates.max(), 100))  // No window here is that long.
+  shift(try days.last_where(day => is_current(privilege, logbook, day)), 1)
 }
 
 // A tracker and its model, each with two pilots and two privileges.
@@ -98,7 +98,7 @@ fn Club.new(one: Need, other: Need, lead: Span) -> Club {
 }
 
 fn Club.lapse_of(self, reminder: ModelReminder) -> Date? {
-  first_day_not_current(@privileges[reminder.privilege], @logbooks[reminder.pilot])
+  day_after_last_current(@privileges[reminder.privilege], @logbooks[reminder.pilot])
 }
 
 fn Club.take_step(edit self, step: Step) {
