@@ -171,8 +171,8 @@ pub fn Tracker.log(edit self, pilot: PilotId, entries: [Entry], today: Date) fai
   }
 }
 
-// Returns the first day on which the pilot isn't current, which may have passed, or none if the
-// logbook has never been enough.
+// Returns the day after the last one on which the pilot is current, which may have passed, or none
+// if they have never been current.
 pub fn Tracker.lapse_date(self, pilot: PilotId, privilege: PrivilegeId) -> LapseDate?
     fails Refusal {
   claim succeeds == (@pilots.has(pilot) and @privileges.has(privilege))

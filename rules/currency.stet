@@ -53,6 +53,9 @@ spec fn is_before(day: Date, lapse: Date?) -> Bool { lapse is some(date) and day
 
 pub spec fn day_before(day: Date) -> Date { time.date_of_epoch_day(time.epoch_day(day) - 1) }
 
+// Every entry has expired by this day.
+const last_day = Date { year: 9999, month: 12, day: 31 }
+
 // Returns the day after the last one on which the pilot is current, or none if there's no such day.
 // The entries may be in any order.
 pub fn Privilege.lapse_date(self, logbook: [Entry]) -> LapseDate? {
@@ -61,73 +64,142 @@ pub fn Privilege.lapse_date(self, logbook: [Entry]) -> LapseDate? {
     if @is_current_on(logbook, day) { is_before(day, result) }
   }
 
-  var earliest = try @requirements[0].lapse_date(logbook)
-  for requirement in @requirements[1..] {
-    lapse = try requirement.lapse_date(logbook)
-    if lapse < earliest { earliest = lapse }
-  }
+  tallies = @requirements.map(requirement => requirement.tally(logbook))
 
-  earliest
+  // Work back from the end of the calendar. Each pass skips days on which some requirement isn't
+  // met, until all of them last as far as the same day.
+  var lapse: LapseDate = last_day
+  prove every entry in logbook { not @requirements[0].window.covers(entry.date, last_day) }
+  prove @requirements[0].total_on(logbook, last_day) == 0
+  loop {
+    decreases time.days_between(Date { year: 0, month: 1, day: 1 }, lapse)
+    invariant every day: Date {
+      if @is_current_on(logbook, day) { day < lapse }
+    }
+
+    var earliest = lapse
+    for at, tally in tallies {
+      invariant earliest <= lapse
+      invariant every day: Date {
+        if @is_current_on(logbook, day) { day < earliest }
+      }
+
+      invariant if earliest == lapse {
+        every i in 0..at { tallies[i].is_met_on(day_before(lapse)) }
+      }
+
+      runs_out = try tally.runs_out(lapse)
+      if runs_out < earliest { earliest = runs_out }
+    }
+
+    if earliest == lapse { return lapse }
+    lapse = earliest
+  }
 }
 
-// What one entry gives toward a requirement, and the first day on which it no longer does.
-data Credit { count: Count, expires: LapseDate }
+// What one entry gives toward a requirement.
+data Credit { flown: EntryDate, count: Count }
 
-spec fn unexpired(credits: [Credit], day: Date) -> Int {
-  credits.sum(credit => if day < credit.expires { credit.count } else { 0 })
+// The entries that a requirement counts, oldest first. `totals[n]` adds up the first n of them.
+type Tally { needed: Count, window: Window, credits: List<Credit>, totals: List<i128> }
+  claim every j in 0..@credits.size {
+    every i in 0..j { @credits[i].flown <= @credits[j].flown }
+  }
+  claim @totals.size == @credits.size + 1
+    and every n in 0..@totals.size { @totals[n] == @credits[..n].sum(credit => credit.count) }
+
+spec fn in_force(credits: [Credit], window: Window, day: Date) -> Int {
+  credits.sum(credit => {
+    if credit.flown <= day and window.covers(credit.flown, day) { credit.count } else { 0 }
+  })
 }
 
-// Among sorted credits, the one at `at` and all that follow it count until it expires. From then
-// on, only some of those that follow it can.
-proof fn split_at(credits: [Credit], at: Int, day: Date) {
-  require 0 <= at < credits.size
-  require every i in 0..at { credits[i].expires <= credits[at].expires }
-  require every i in at..credits.size { credits[at].expires <= credits[i].expires }
+spec fn Tally.is_met_on(self, day: Date) -> Bool { in_force(@credits, @window, day) >= @needed }
 
-  claim if day < credits[at].expires {
-    unexpired(credits, day) >= credits[at..].sum(credit => credit.count)
-  } else {
-    unexpired(credits, day) <= credits[at + 1..].sum(credit => credit.count)
-  }
-}
-
-// The newest entries that add up to the count keep the requirement met, until the oldest of them
-// expires.
-fn Requirement.lapse_date(self, logbook: [Entry]) -> LapseDate? {
-  claim every day: Date {
-    (@total_on(logbook, day) >= @count) == is_before(day, result)
-  }
+fn Requirement.tally(self, logbook: [Entry]) -> Tally {
+  claim every day: Date { result.is_met_on(day) == (@total_on(logbook, day) >= @count) }
 
   var credits = List<Credit>()
   for at, entry in logbook {
-    invariant every day: Date { unexpired(credits, day) == @total_on(logbook[..at], day) }
+    invariant every day: Date {
+      in_force(credits, @window, day) == @total_on(logbook[..at], day)
+    }
 
     if @activities.has(entry.activity) {
-      credits.push(Credit { count: entry.count, expires: @window.expiry(entry.date) })
+      credits.push(Credit { flown: entry.date, count: entry.count })
     }
   }
 
-  credits.sort_by(credit => credit.expires)
+  credits.sort_by(credit => credit.flown)
 
-  var missing: Int = @count
-  prove every day: Date { unexpired(credits, day) == @total_on(logbook, day) }
-  for at, credit in reverse credits {
-    invariant missing >= 1 and missing == @count - credits[at..].sum(newer => newer.count)
+  var totals: List<i128> = [0]
+  for at, credit in credits { totals.push(totals[at] + credit.count) }
+  Tally { needed: @count, window: @window, credits, totals }
+}
 
-    if credit.count >= missing {
-      prove every day: Date {
-        (unexpired(credits, day) >= @count) == (day < credit.expires)
-      } by {
-        split_at(credits, at, day)
-      }
-
-      return credit.expires
-    }
-
-    missing -= credit.count
+// Of the entries dated before `cutoff`, takes the newest that add up to the count, and returns the
+// day on which the oldest of those expires. That may be before the newest was flown. Returns none
+// if there aren't enough.
+fn Tally.runs_out(self, cutoff: LapseDate) -> LapseDate? {
+  claim every day: Date {
+    if day < cutoff and @is_met_on(day) { is_before(day, result) }
   }
 
-  none
+  claim if result is some(date) and cutoff <= date { @is_met_on(day_before(cutoff)) }
+
+  flown = @credits.partition_point(credit => credit.flown < cutoff)
+  spare = @totals[flown] - @needed
+  if spare < 0 { return none }
+  oldest = @totals[..flown].partition_point(total => total <= spare) - 1
+  expires = @window.expiry(@credits[oldest].flown)
+
+  prove every day: Date {
+    if expires <= day and day < cutoff { not @is_met_on(day) }
+  } by {
+    only_these_count(self, oldest + 1, flown, day)
+  }
+
+  prove if cutoff <= expires { @is_met_on(day_before(cutoff)) } by {
+    all_these_count(self, oldest, flown, day_before(cutoff))
+  }
+
+  expires
+}
+
+// If the credits before `from` have expired, and those from `to` on are still to be flown, a day
+// has at most those in between.
+proof fn only_these_count(tally: Tally, from: Int, to: Int, day: Date) {
+  spec credits = tally.credits
+
+  require 0 < from <= to <= credits.size
+  require not tally.window.covers(credits[from - 1].flown, day)
+  require every i in to..credits.size { day < credits[i].flown }
+
+  claim in_force(credits, tally.window, day) <= tally.totals[to] - tally.totals[from]
+
+  prove every i in 0..from { not tally.window.covers(credits[i].flown, day) }
+  prove in_force(credits[..from], tally.window, day) == 0
+  prove in_force(credits[to..], tally.window, day) == 0
+  prove in_force(credits[from..to], tally.window, day)
+    <= credits[from..to].sum(credit => credit.count)
+}
+
+// If the credit at `from` hasn't expired, and those before `to` have been flown, a day has at least
+// those in between.
+proof fn all_these_count(tally: Tally, from: Int, to: Int, day: Date) {
+  spec credits = tally.credits
+
+  require 0 <= from < to <= credits.size
+  require tally.window.covers(credits[from].flown, day)
+  require every i in 0..to { credits[i].flown <= day }
+
+  claim in_force(credits, tally.window, day) >= tally.totals[to] - tally.totals[from]
+
+  prove every i in from..to { tally.window.covers(credits[i].flown, day) }
+  prove in_force(credits[..from], tally.window, day) >= 0
+  prove in_force(credits[to..], tally.window, day) >= 0
+  prove in_force(credits[from..to], tally.window, day)
+    == credits[from..to].sum(credit => credit.count)
 }
 
 // Returns the first day on which an entry of this date no longer counts.

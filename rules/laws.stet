@@ -45,10 +45,8 @@ proof fn lapses_no_earlier(privilege: Privilege, worse: [Entry], better: [Entry]
 
   claim is_no_earlier(privilege.lapse_date(better), privilege.lapse_date(worse))
 
-  first_day = Date { year: 0, month: 1, day: 1 }
-  prove if privilege.lapse_date(worse) is not none { privilege.is_current_on(worse, first_day) }
-  prove if privilege.lapse_date(better) is some(lapse) {
-    not privilege.is_current_on(better, lapse)
+  prove if privilege.lapse_date(worse) is some(lapse) {
+    privilege.is_current_on(better, day_before(lapse))
   }
 }
 
