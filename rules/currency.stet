@@ -70,20 +70,16 @@ pub fn Privilege.lapse_date(self, logbook: [Entry]) -> LapseDate? {
   // met, until all of them last as far as the same day.
   var lapse: LapseDate = last_day
   prove every entry in logbook { not @requirements[0].window.covers(entry.date, last_day) }
-  prove @requirements[0].total_on(logbook, last_day) == 0
   loop {
     decreases time.days_between(Date { year: 0, month: 1, day: 1 }, lapse)
+
+    // No day that has been skipped is one on which the pilot is current.
     invariant every day: Date {
       if @is_current_on(logbook, day) { day < lapse }
     }
 
     var earliest = lapse
     for at, tally in tallies {
-      invariant earliest <= lapse
-      invariant every day: Date {
-        if @is_current_on(logbook, day) { day < earliest }
-      }
-
       invariant if earliest == lapse {
         every i in 0..at { tallies[i].is_met_on(day_before(lapse)) }
       }
@@ -177,11 +173,8 @@ proof fn only_these_count(tally: Tally, from: Int, to: Int, day: Date) {
 
   claim in_force(credits, tally.window, day) <= tally.totals[to] - tally.totals[from]
 
-  prove every i in 0..from { not tally.window.covers(credits[i].flown, day) }
   prove in_force(credits[..from], tally.window, day) == 0
   prove in_force(credits[to..], tally.window, day) == 0
-  prove in_force(credits[from..to], tally.window, day)
-    <= credits[from..to].sum(credit => credit.count)
 }
 
 // If the credit at `from` hasn't expired, and those before `to` have been flown, a day has at least
@@ -195,9 +188,6 @@ proof fn all_these_count(tally: Tally, from: Int, to: Int, day: Date) {
 
   claim in_force(credits, tally.window, day) >= tally.totals[to] - tally.totals[from]
 
-  prove every i in from..to { tally.window.covers(credits[i].flown, day) }
-  prove in_force(credits[..from], tally.window, day) >= 0
-  prove in_force(credits[to..], tally.window, day) >= 0
   prove in_force(credits[from..to], tally.window, day)
     == credits[from..to].sum(credit => credit.count)
 }
