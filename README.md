@@ -36,20 +36,21 @@ fn main() {
 | `add_reminder(pilot, privilege, lead, notify)` | Has `notify` called `lead` days before the lapse, once for each lapse date. |
 | `log(pilot, entries, today)` | Adds entries, in any order. It refuses them all if one is dated after today. |
 | `fire_due(today)` | Calls the actions that are due or overdue, earliest first. |
-| `lapse_date(pilot, privilege)` | Returns the first day without the privilege, or none if it was never earned. |
+| `lapse_date(pilot, privilege)` | Returns the day after the last one on which the pilot is current, or none if they never were. |
 | `pending()` | Lists the reminders that are set, with their dates. |
 | `remove_pilot(id)`, `remove_privilege(id)`, `remove_reminder(id)` | Removes one, along with any reminders that belong to it. |
 
-- **Privileges.** A pilot is current while all of a privilege's requirements are met. Each is a count of activities within `:days(n)` or `:calendar_months(n)`.
+- **Privileges.** A pilot is current on a day when all of a privilege's requirements are met on that day. Each is a count of activities within `:days(n)` or `:calendar_months(n)`. An entry counts from its own date until its window ends, whenever it was logged.
 - **Time.** The package reads no clock. Call `fire_due` at least once a day with your local date, after logging the entries that have arrived.
 - **Actions** may use ports and wait. Put any `with` that they need outside `runs.keeping`. One that doesn't get through should `fail lapse.NotSent { reason: "…" }`. It then stays pending, the others still fire, and `fire_due` fails with `Undelivered`, which lists them.
 - **Restarts.** A tracker isn't saved, and tasks can't share one. Rebuild it from your own records, and pass `add_reminder` the `lapse_date` of that reminder's last notice as `fired_for`, or the notice is sent again.
 
 ## What's proved
-- A pilot has enough unexpired entries on every day before the lapse date, and on no day from then on.
-- A lapse date depends only on the qualifying entries, in any order, and more entries never move it earlier.
+- A pilot is current on the day before the lapse date, and on no day from then on. There's no lapse date exactly when there's no day on which the pilot is current.
+- A lapse date depends only on the qualifying entries, in any order, and more entries never move it earlier or take it away.
 - Every pending reminder is set for its lead before the lapse date that the whole logbook gives.
-- No reminder fires for a pilot who will still be current when its lead has gone by.
+- Logging entries that leave a lapse date alone doesn't set its reminders again.
+- No reminder fires for a pilot who has never been current, or who will still be current when its lead has gone by.
 - When `fire_due` succeeds, no due reminder is left pending.
 - Every reminder has a registered pilot and privilege. Removing either removes its reminders, and no others.
 
