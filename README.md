@@ -2,7 +2,7 @@
 
 A Stet package of reminders that fire before a pilot's privilege lapses. You register pilots, privileges and reminders, and log entries as they arrive, however late. Each entry recomputes the pilot's lapse dates from the whole logbook, and moves their reminders to match.
 
-Add it to your project with `stet add PATH/TO/lapse club/lapse`. Then:
+Add it to your project with `stet add PATH/TO/lapse club/lapse`, and write `may use Random` under its entry in package.stet. Then:
 
 ```stet
 import club/lapse { Entry, Privilege, Requirement, Tracker }
@@ -44,6 +44,7 @@ fn main() {
 - **Time.** The package reads no clock. Call `fire_due` at least once a day with your local date, after logging the entries that have arrived.
 - **Actions** may use ports and wait. Put any `with` that they need outside `runs.keeping`. One that doesn't get through should `fail lapse.NotSent { reason: "…" }`. It then stays pending, the others still fire, and `fire_due` fails with `Undelivered`, which lists them.
 - **Restarts.** A tracker isn't saved, and tasks can't share one. Rebuild it from your own records, and pass `add_reminder` the `lapse_date` of that reminder's last notice as `fired_for`, or the notice is sent again.
+- **Ids** only work in the tracker that gave them out, so after a restart, use the new ones. Any other tracker refuses them as unknown. It can tell because each draws a random stamp, and the chance that two draw the same one is 1 in 2^53.
 
 ## What's proved
 - A pilot is current on the day before the lapse date, and on no day from then on. There's no lapse date exactly when there's no day on which the pilot is current.

@@ -4,6 +4,7 @@ pub module
 
 must only panic explicitly
 
+import clock
 import idmap { Groups, Id, IdMap }
 import time { Date, days_between }
 import ./rules/currency
@@ -18,10 +19,24 @@ pub type Window = currency.Window
 pub type Requirement = currency.Requirement
 pub type Privilege = currency.Privilege
 
-// An id belongs to the tracker that gave it out. Once its owner is removed, it finds nothing.
-pub type PilotId = Id<Pilot>
-pub type PrivilegeId = Id<Privilege>
-pub type ReminderId = Id<Reminder>
+// Every tracker gives out the same keys, so an id also has the stamp of the one that it came from.
+// It finds nothing in any other, or once what it names is removed.
+pub data Stamped<T> { stamp: Int, key: Id<T> }
+
+Stamped<T> is Shown {
+  fn text(self) -> Text { "{@key} of tracker {@stamp}" }
+}
+
+pub Stamped<T> is StandIn {
+  fn stand_in(self) -> (Int, Id<T>) { (@stamp, @key) }
+  fn from_stand_in(take parts: (Int, Id<T>)) -> Stamped<T>? {
+    Stamped { stamp: parts.0, key: parts.1 }
+  }
+}
+
+pub type PilotId = Stamped<Pilot>
+pub type PrivilegeId = Stamped<Privilege>
+pub type ReminderId = Stamped<Reminder>
 
 pub type Pilot { name: Text, logbook: List<Entry> = [] }
 
@@ -100,6 +115,7 @@ Refusal is Shown {
 
 // One operator's pilots, privileges and reminders.
 pub type Tracker {
+  stamp: Int,
   pilots: IdMap<Pilot> = IdMap.new(),
   privileges: IdMap<Privilege> = IdMap.new(),
   reminders: IdMap<Reminder> = IdMap.new(),
@@ -109,7 +125,7 @@ pub type Tracker {
   claim @by_pilot.joins(@pilots, @reminders) and @by_privilege.joins(@privileges, @reminders)
 
   // Every reminder has both owners, and the lapse date that the whole logbook gives.
-  claim every reminder: ReminderId {
+  claim every reminder: Id<Reminder> {
     if @reminders.has(reminder) {
       @by_pilot.owner_of(reminder) is some(pilot)
         and @by_privilege.owner_of(reminder) is some(privilege)
@@ -118,27 +134,52 @@ pub type Tracker {
     }
   }
 
-pub fn Tracker.new() -> Tracker { Tracker {} }
+spec fn Tracker.has_pilot(self, pilot: PilotId) -> Bool {
+  pilot.stamp == @stamp and @pilots.has(pilot.key)
+}
+
+spec fn Tracker.has_privilege(self, privilege: PrivilegeId) -> Bool {
+  privilege.stamp == @stamp and @privileges.has(privilege.key)
+}
+
+spec fn Tracker.has_reminder(self, reminder: ReminderId) -> Bool {
+  reminder.stamp == @stamp and @reminders.has(reminder.key)
+}
+
+// The stamp is random, since nothing else tells a tracker from the one before a restart. It's
+// small enough to survive as a number in JSON.
+pub fn Tracker.new() -> Tracker uses Random { Tracker { stamp: clock.random_id(1 << 53) } }
+
+fn Tracker.stamped<T>(self, key: Id<T>) -> Stamped<T> { Stamped { stamp: @stamp, key } }
+
+// Returns an id's key, or none unless this tracker gave it out and still has it in `map`.
+fn Tracker.find<T>(self, map: IdMap<T>, id: Stamped<T>) -> Id<T>? {
+  if id.stamp == @stamp and map.has(id.key) { id.key } else { none }
+}
 
 // Registers a pilot with an empty logbook. Two pilots may have the same name.
-pub fn Tracker.add_pilot(edit self, take name: Text) -> PilotId { @pilots.add(Pilot { name }) }
+pub fn Tracker.add_pilot(edit self, take name: Text) -> PilotId {
+  key = @pilots.add(Pilot { name })
+  @stamped(key)
+}
 
 // Registers a privilege for all pilots. Entries that were logged earlier count toward it too.
 pub fn Tracker.add_privilege(edit self, take privilege: Privilege) -> PrivilegeId {
-  @privileges.add(privilege)
+  key = @privileges.add(privilege)
+  @stamped(key)
 }
 
 // Adds entries of any past dates, or today's, to a pilot's logbook, and moves that pilot's
 // reminders to match. Each call reads the whole logbook, so pass a long history in one.
 pub fn Tracker.log(edit self, pilot: PilotId, entries: [Entry], today: Date) fails Refusal {
-  claim succeeds == ((old @pilots).has(pilot) and entries.all(entry => entry.date <= today))
+  claim succeeds == ((old self).has_pilot(pilot) and entries.all(entry => entry.date <= today))
   claim if fails { identical(self, old self) }
   claim if succeeds {
-    @pilots.at(pilot).logbook == (old @pilots).at(pilot).logbook + entries
+    @pilots.at(pilot.key).logbook == (old @pilots).at(pilot.key).logbook + entries
   }
 
   // Only a new lapse date sets a reminder again.
-  claim every reminder: ReminderId {
+  claim every reminder: Id<Reminder> {
     if (old @reminders).has(reminder) {
       was = (old @reminders).at(reminder)
       now = @reminders.at(reminder)
@@ -146,17 +187,17 @@ pub fn Tracker.log(edit self, pilot: PilotId, entries: [Entry], today: Date) fai
     }
   }
 
-  if not @pilots.has(pilot) { fail :unknown_pilot }
+  pilot_key = @find(@pilots, pilot) else fail :unknown_pilot
 
   // A mistyped year would otherwise keep a pilot current, and silence the reminders, for years.
   if entries.first_where(entry => entry.date > today) is some(entry) {
     fail :entry_in_future(entry.date)
   }
 
-  @pilots.at(pilot).logbook.extend(entries)
-  affected = @by_pilot.members_of(pilot)
+  @pilots.at(pilot_key).logbook.extend(entries)
+  affected = @by_pilot.members_of(pilot_key)
   for at, reminder in affected {
-    invariant every other: ReminderId {
+    invariant every other: Id<Reminder> {
       if @by_pilot.owner_of(other) is some(owner)
           and @by_privilege.owner_of(other) is some(its_privilege)
           and not affected[at..].has(other) {
@@ -166,7 +207,7 @@ pub fn Tracker.log(edit self, pilot: PilotId, entries: [Entry], today: Date) fai
     }
 
     privilege = @by_privilege.owner_of(reminder) else panic("every reminder has a privilege")
-    lapse_date = @privileges.at(privilege).lapse_date(@pilots.at(pilot).logbook)
+    lapse_date = @privileges.at(privilege).lapse_date(@pilots.at(pilot_key).logbook)
     @reminders.at(reminder).lapse_date = lapse_date
   }
 }
@@ -175,14 +216,14 @@ pub fn Tracker.log(edit self, pilot: PilotId, entries: [Entry], today: Date) fai
 // if they have never been current.
 pub fn Tracker.lapse_date(self, pilot: PilotId, privilege: PrivilegeId) -> LapseDate?
     fails Refusal {
-  claim succeeds == (@pilots.has(pilot) and @privileges.has(privilege))
+  claim succeeds == (@has_pilot(pilot) and @has_privilege(privilege))
   claim if succeeds {
-    result == @privileges.at(privilege).lapse_date(@pilots.at(pilot).logbook)
+    result == @privileges.at(privilege.key).lapse_date(@pilots.at(pilot.key).logbook)
   }
 
-  if not @pilots.has(pilot) { fail :unknown_pilot }
-  if not @privileges.has(privilege) { fail :unknown_privilege }
-  @privileges.at(privilege).lapse_date(@pilots.at(pilot).logbook)
+  pilot_key = @find(@pilots, pilot) else fail :unknown_pilot
+  privilege_key = @find(@privileges, privilege) else fail :unknown_privilege
+  @privileges.at(privilege_key).lapse_date(@pilots.at(pilot_key).logbook)
 }
 
 // Registers a reminder to call `notify` `lead` days before the pilot's privilege lapses, once
@@ -196,29 +237,31 @@ pub fn Tracker.add_reminder(
   take notify: Notify,
   fired_for: Date? = none,
 ) -> ReminderId fails Refusal {
-  claim succeeds == (@pilots.has(pilot) and @privileges.has(privilege))
+  claim succeeds == (@has_pilot(pilot) and @has_privilege(privilege))
   claim if succeeds {
-    @reminders.has(result)
-      and @reminders.at(result).lead == lead
-      and @by_pilot.owner_of(result) == pilot
-      and @by_privilege.owner_of(result) == privilege
+    @has_reminder(result)
+      and @reminders.at(result.key).lead == lead
+      and @by_pilot.owner_of(result.key) == pilot.key
+      and @by_privilege.owner_of(result.key) == privilege.key
   }
 
   lapse_date = @lapse_date(pilot, privilege)
   reminder = @reminders.add(Reminder { lead, notify, lapse_date, fired_for })
-  @by_pilot.put(pilot, reminder)
-  @by_privilege.put(privilege, reminder)
-  reminder
+  @by_pilot.put(pilot.key, reminder)
+  @by_privilege.put(privilege.key, reminder)
+  @stamped(reminder)
 }
 
 // True if this names a reminder and its owners, and the day that's its lead before the lapse.
 spec fn Tracker.is_set_for(self, pending: Pending) -> Bool {
-  @reminders.has(pending.reminder)
-    and @by_pilot.owner_of(pending.reminder) == pending.pilot
-    and @by_privilege.owner_of(pending.reminder) == pending.privilege
-    and @reminders.at(pending.reminder).lapse_date is some(lapse)
-    and time.epoch_day(pending.fires_on)
-      == time.epoch_day(lapse) - @reminders.at(pending.reminder).lead
+  key = pending.reminder.key
+  @has_reminder(pending.reminder)
+    and @has_pilot(pending.pilot)
+    and @has_privilege(pending.privilege)
+    and @by_pilot.owner_of(key) == pending.pilot.key
+    and @by_privilege.owner_of(key) == pending.privilege.key
+    and @reminders.at(key).lapse_date is some(lapse)
+    and time.epoch_day(pending.fires_on) == time.epoch_day(lapse) - @reminders.at(key).lead
 }
 
 // Lists the reminders that are set for a day, earliest first.
@@ -228,9 +271,9 @@ pub fn Tracker.pending(self) -> List<Pending> {
     every i in 0..j { result[i].fires_on <= result[j].fires_on }
   }
 
-  claim every reminder: ReminderId {
+  claim every reminder: Id<Reminder> {
     if @reminders.has(reminder) and @reminders.at(reminder).is_pending() {
-      any each in result { each.reminder == reminder }
+      any each in result { each.reminder.key == reminder }
     }
   }
 
@@ -239,18 +282,29 @@ pub fn Tracker.pending(self) -> List<Pending> {
   for at, reminder in ids {
     invariant every other in ids[..at] {
       if @reminders.at(other).is_pending() {
-        any each in pending { each.reminder == other }
+        any each in pending { each.reminder.key == other }
       }
     }
 
     fires_on = @reminders.at(reminder).fires_on() else continue
     pilot = @by_pilot.owner_of(reminder) else panic("every reminder has a pilot")
     privilege = @by_privilege.owner_of(reminder) else panic("every reminder has a privilege")
-    pending.push(Pending { reminder, pilot, privilege, fires_on })
+    pending.push(Pending {
+      reminder: @stamped(reminder),
+      pilot: @stamped(pilot),
+      privilege: @stamped(privilege),
+      fires_on,
+    })
   }
 
   pending.sort_by(each => each.fires_on)
   pending
+}
+
+spec fn Tracker.is_current_on(self, pilot: PilotId, privilege: PrivilegeId, day: Date) -> Bool {
+  @has_pilot(pilot)
+    and @has_privilege(privilege)
+    and @privileges.at(privilege.key).is_current_on(@pilots.at(pilot.key).logbook, day)
 }
 
 // Calls the action of each reminder that's set for today or earlier, earliest first. If some of
@@ -259,8 +313,7 @@ pub fn Tracker.fire_due(edit self, today: Date) fails Undelivered uses tasks {
   // Nobody is reminded who will still be current when the lead has gone by.
   claim before Reminder.fire(reminder, notice) {
     every day: Date {
-      if (old @privileges).at(notice.privilege)
-          .is_current_on((old @pilots).at(notice.pilot).logbook, day) {
+      if (old self).is_current_on(notice.pilot, notice.privilege, day) {
         days_between(today, day) < reminder.lead
       }
     }
@@ -268,13 +321,12 @@ pub fn Tracker.fire_due(edit self, today: Date) fails Undelivered uses tasks {
 
   // A notice only names the end of currency that the pilot really had.
   claim before Reminder.fire(_, notice) {
-    (old @privileges).at(notice.privilege)
-      .is_current_on((old @pilots).at(notice.pilot).logbook, currency.day_before(notice.lapse_date))
+    (old self).is_current_on(notice.pilot, notice.privilege, currency.day_before(notice.lapse_date))
   }
 
   // If no action failed, nothing that's due is left.
   claim if succeeds {
-    every reminder: ReminderId {
+    every reminder: Id<Reminder> {
       if @reminders.has(reminder) { not @reminders.at(reminder).is_due(today) }
     }
   }
@@ -282,17 +334,17 @@ pub fn Tracker.fire_due(edit self, today: Date) fails Undelivered uses tasks {
   var failures = List<Failure>()
   pending = @pending()
   for at, due in pending {
-    invariant every reminder: ReminderId {
+    invariant every reminder: Id<Reminder> {
       if failures.is_empty()
           and @reminders.has(reminder)
           and @reminders.at(reminder).is_due(today) {
-        any each in pending[at..] { each.reminder == reminder }
+        any each in pending[at..] { each.reminder.key == reminder }
       }
     }
 
     if due.fires_on > today { break }
     notice = @notice(due, today)
-    @reminders.at(due.reminder).fire(notice) catch NotSent { reason } {
+    @reminders.at(due.reminder.key).fire(notice) catch NotSent { reason } {
       failures.push(Failure { notice, reason })
     }
   }
@@ -303,13 +355,14 @@ pub fn Tracker.fire_due(edit self, today: Date) fails Undelivered uses tasks {
 fn Tracker.notice(self, due: Pending, today: Date) -> Notice {
   proved require @is_set_for(due)
 
-  lapse_date = @reminders.at(due.reminder).lapse_date else panic("a pending reminder has a date")
+  lapse_date =
+    @reminders.at(due.reminder.key).lapse_date else panic("a pending reminder has a date")
   Notice {
     reminder: due.reminder,
     pilot: due.pilot,
-    pilot_name: @pilots.at(due.pilot).name,
+    pilot_name: @pilots.at(due.pilot.key).name,
     privilege: due.privilege,
-    privilege_name: @privileges.at(due.privilege).name,
+    privilege_name: @privileges.at(due.privilege.key).name,
     lapse_date,
     days_left: days_between(today, lapse_date),
   }
@@ -318,53 +371,64 @@ fn Tracker.notice(self, due: Pending, today: Date) -> Notice {
 // Returns false if there was no such reminder.
 pub fn Tracker.remove_reminder(edit self, reminder: ReminderId) -> Bool {
   claim every other: ReminderId {
-    @reminders.has(other) == ((old @reminders).has(other) and other != reminder)
+    @has_reminder(other) == ((old self).has_reminder(other) and other != reminder)
   }
 
+  key = @find(@reminders, reminder) else return false
+  @drop_reminder(key)
+  true
+}
+
+fn Tracker.drop_reminder(edit self, reminder: Id<Reminder>) {
   _ = @by_pilot.remove_member(reminder)
   _ = @by_privilege.remove_member(reminder)
-  @reminders.remove(reminder) is not none
+  _ = @reminders.remove(reminder)
 }
 
 // Removes a pilot, with their logbook and reminders. Returns false if there was no such pilot.
 pub fn Tracker.remove_pilot(edit self, pilot: PilotId) -> Bool {
-  claim not @pilots.has(pilot)
-  claim every reminder: ReminderId {
-    @reminders.has(reminder)
-      == ((old @reminders).has(reminder) and (old @by_pilot).owner_of(reminder) != pilot)
+  claim not @has_pilot(pilot)
+  claim every reminder: Id<Reminder> {
+    is_owned = (old self).has_pilot(pilot) and (old @by_pilot).owner_of(reminder) == pilot.key
+    @reminders.has(reminder) == ((old @reminders).has(reminder) and not is_owned)
   }
 
-  while @by_pilot.members_of(pilot).last() is some(reminder) {
-    decreases @by_pilot.members_of(pilot).size
-    invariant every other: ReminderId {
+  key = @find(@pilots, pilot) else return false
+  while @by_pilot.members_of(key).last() is some(reminder) {
+    decreases @by_pilot.members_of(key).size
+    invariant every other: Id<Reminder> {
       was = (old @by_pilot).owner_of(other)
-      @by_pilot.owner_of(other) == was or (was == pilot and not @reminders.has(other))
+      @by_pilot.owner_of(other) == was or (was == key and not @reminders.has(other))
     }
 
-    _ = @remove_reminder(reminder)
+    @drop_reminder(reminder)
   }
 
-  @pilots.remove(pilot) is not none
+  _ = @pilots.remove(key)
+  true
 }
 
 // Removes a privilege, with every pilot's reminders for it. The logbooks keep their entries.
 // Returns false if there was no such privilege.
 pub fn Tracker.remove_privilege(edit self, privilege: PrivilegeId) -> Bool {
-  claim not @privileges.has(privilege)
-  claim every reminder: ReminderId {
-    @reminders.has(reminder)
-      == ((old @reminders).has(reminder) and (old @by_privilege).owner_of(reminder) != privilege)
+  claim not @has_privilege(privilege)
+  claim every reminder: Id<Reminder> {
+    is_owned = (old self).has_privilege(privilege)
+      and (old @by_privilege).owner_of(reminder) == privilege.key
+    @reminders.has(reminder) == ((old @reminders).has(reminder) and not is_owned)
   }
 
-  while @by_privilege.members_of(privilege).last() is some(reminder) {
-    decreases @by_privilege.members_of(privilege).size
-    invariant every other: ReminderId {
+  key = @find(@privileges, privilege) else return false
+  while @by_privilege.members_of(key).last() is some(reminder) {
+    decreases @by_privilege.members_of(key).size
+    invariant every other: Id<Reminder> {
       was = (old @by_privilege).owner_of(other)
-      @by_privilege.owner_of(other) == was or (was == privilege and not @reminders.has(other))
+      @by_privilege.owner_of(other) == was or (was == key and not @reminders.has(other))
     }
 
-    _ = @remove_reminder(reminder)
+    @drop_reminder(reminder)
   }
 
-  @privileges.remove(privilege) is not none
+  _ = @privileges.remove(key)
+  true
 }

@@ -1,5 +1,5 @@
 import idmap { Id }
-import lapse { Tracker }
+import lapse { PilotId, PrivilegeId, Tracker }
 import runs
 import time { Date }
 import ./club { day, landings, passengers, today }
@@ -30,9 +30,11 @@ test "an id that wasn't given out is refused" {
   var tracker = Tracker.new()
   ann = tracker.add_pilot("Ann")
   privilege = tracker.add_privilege(passengers())
-  expect tracker.log(Id.from_number(99), [], today) fails :unknown_pilot
-  expect tracker.lapse_date(Id.from_number(99), privilege) fails :unknown_pilot
-  expect tracker.lapse_date(ann, Id.from_number(99)) fails :unknown_privilege
+  no_pilot = PilotId { ..ann, key: Id.from_number(99) }
+  no_privilege = PrivilegeId { ..privilege, key: Id.from_number(99) }
+  expect tracker.log(no_pilot, [], today) fails :unknown_pilot
+  expect tracker.lapse_date(no_pilot, privilege) fails :unknown_pilot
+  expect tracker.lapse_date(ann, no_privilege) fails :unknown_privilege
 }
 
 fn ignore(_notice: lapse.Notice) {}
