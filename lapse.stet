@@ -134,6 +134,9 @@ pub type Tracker {
     }
   }
 
+  // An id stays good for as long as what it names is there.
+  claim every pub method { @stamp == old @stamp }
+
 spec fn Tracker.has_pilot(self, pilot: PilotId) -> Bool {
   pilot.stamp == @stamp and @pilots.has(pilot.key)
 }
@@ -146,9 +149,28 @@ spec fn Tracker.has_reminder(self, reminder: ReminderId) -> Bool {
   reminder.stamp == @stamp and @reminders.has(reminder.key)
 }
 
+// These three are true if a key finds just what it did in `was`, which may be nothing.
+spec fn Tracker.keeps_pilot(self, was: Tracker, key: Id<Pilot>) -> Bool {
+  identical(@pilots.get(key), was.pilots.get(key))
+}
+
+spec fn Tracker.keeps_privilege(self, was: Tracker, key: Id<Privilege>) -> Bool {
+  identical(@privileges.get(key), was.privileges.get(key))
+}
+
+spec fn Tracker.keeps_reminder(self, was: Tracker, key: Id<Reminder>) -> Bool {
+  identical(@reminders.get(key), was.reminders.get(key))
+    and @by_pilot.owner_of(key) == was.by_pilot.owner_of(key)
+    and @by_privilege.owner_of(key) == was.by_privilege.owner_of(key)
+}
+
 // The stamp is random, since nothing else tells a tracker from the one before a restart. It's
 // small enough to survive as a number in JSON.
-pub fn Tracker.new() -> Tracker uses Random { Tracker { stamp: clock.random_id(1 << 53) } }
+pub fn Tracker.new() -> Tracker uses Random {
+  claim result.pilots.size() == 0 and result.privileges.size() == 0 and result.reminders.size() == 0
+
+  Tracker { stamp: clock.random_id(1 << 53) }
+}
 
 fn Tracker.stamped<T>(self, key: Id<T>) -> Stamped<T> { Stamped { stamp: @stamp, key } }
 
@@ -159,12 +181,22 @@ fn Tracker.find<T>(self, map: IdMap<T>, id: Stamped<T>) -> Id<T>? {
 
 // Registers a pilot with an empty logbook. Two pilots may have the same name.
 pub fn Tracker.add_pilot(edit self, take name: Text) -> PilotId {
+  claim @has_pilot(result) and not (old self).has_pilot(result)
+  claim @pilots.at(result.key).name == name and @pilots.at(result.key).logbook.is_empty()
+  claim every other: Id<Pilot> { other == result.key or @keeps_pilot(old self, other) }
+  claim identical(self, Tracker { ..old self, pilots: @pilots })
+
   key = @pilots.add(Pilot { name })
   @stamped(key)
 }
 
 // Registers a privilege for all pilots. Entries that were logged earlier count toward it too.
 pub fn Tracker.add_privilege(edit self, take privilege: Privilege) -> PrivilegeId {
+  claim @has_privilege(result) and not (old self).has_privilege(result)
+  claim @privileges.at(result.key) == privilege
+  claim every other: Id<Privilege> { other == result.key or @keeps_privilege(old self, other) }
+  claim identical(self, Tracker { ..old self, privileges: @privileges })
+
   key = @privileges.add(privilege)
   @stamped(key)
 }
@@ -238,12 +270,22 @@ pub fn Tracker.add_reminder(
   fired_for: Date? = none,
 ) -> ReminderId fails Refusal {
   claim succeeds == (@has_pilot(pilot) and @has_privilege(privilege))
+  claim if fails { identical(self, old self) }
   claim if succeeds {
     @has_reminder(result)
+      and not (old self).has_reminder(result)
       and @reminders.at(result.key).lead == lead
+      and identical(@reminders.at(result.key).notify, notify)
+      and @reminders.at(result.key).fired_for == fired_for
       and @by_pilot.owner_of(result.key) == pilot.key
       and @by_privilege.owner_of(result.key) == privilege.key
   }
+
+  claim if succeeds {
+    every other: Id<Reminder> { other == result.key or @keeps_reminder(old self, other) }
+  }
+
+  claim identical(@pilots, old @pilots) and identical(@privileges, old @privileges)
 
   lapse_date = @lapse_date(pilot, privilege)
   reminder = @reminders.add(Reminder { lead, notify, lapse_date, fired_for })
@@ -370,9 +412,11 @@ fn Tracker.notice(self, due: Pending, today: Date) -> Notice {
 
 // Returns false if there was no such reminder.
 pub fn Tracker.remove_reminder(edit self, reminder: ReminderId) -> Bool {
-  claim every other: ReminderId {
-    @has_reminder(other) == ((old self).has_reminder(other) and other != reminder)
-  }
+  claim result == (old self).has_reminder(reminder)
+  claim result or identical(self, old self)
+  claim not @has_reminder(reminder)
+  claim every other: Id<Reminder> { other == reminder.key or @keeps_reminder(old self, other) }
+  claim identical(@pilots, old @pilots) and identical(@privileges, old @privileges)
 
   key = @find(@reminders, reminder) else return false
   @drop_reminder(key)
@@ -387,18 +431,22 @@ fn Tracker.drop_reminder(edit self, reminder: Id<Reminder>) {
 
 // Removes a pilot, with their logbook and reminders. Returns false if there was no such pilot.
 pub fn Tracker.remove_pilot(edit self, pilot: PilotId) -> Bool {
+  claim result == (old self).has_pilot(pilot)
+  claim result or identical(self, old self)
   claim not @has_pilot(pilot)
+  claim every other: Id<Pilot> { other == pilot.key or @keeps_pilot(old self, other) }
+  claim identical(@privileges, old @privileges)
   claim every reminder: Id<Reminder> {
-    is_owned = (old self).has_pilot(pilot) and (old @by_pilot).owner_of(reminder) == pilot.key
-    @reminders.has(reminder) == ((old @reminders).has(reminder) and not is_owned)
+    is_owned = result and (old @by_pilot).owner_of(reminder) == pilot.key
+    if is_owned { not @reminders.has(reminder) } else { @keeps_reminder(old self, reminder) }
   }
 
   key = @find(@pilots, pilot) else return false
   while @by_pilot.members_of(key).last() is some(reminder) {
     decreases @by_pilot.members_of(key).size
     invariant every other: Id<Reminder> {
-      was = (old @by_pilot).owner_of(other)
-      @by_pilot.owner_of(other) == was or (was == key and not @reminders.has(other))
+      @keeps_reminder(old self, other)
+        or ((old @by_pilot).owner_of(other) == key and not @reminders.has(other))
     }
 
     @drop_reminder(reminder)
@@ -411,19 +459,22 @@ pub fn Tracker.remove_pilot(edit self, pilot: PilotId) -> Bool {
 // Removes a privilege, with every pilot's reminders for it. The logbooks keep their entries.
 // Returns false if there was no such privilege.
 pub fn Tracker.remove_privilege(edit self, privilege: PrivilegeId) -> Bool {
+  claim result == (old self).has_privilege(privilege)
+  claim result or identical(self, old self)
   claim not @has_privilege(privilege)
+  claim every other: Id<Privilege> { other == privilege.key or @keeps_privilege(old self, other) }
+  claim identical(@pilots, old @pilots)
   claim every reminder: Id<Reminder> {
-    is_owned = (old self).has_privilege(privilege)
-      and (old @by_privilege).owner_of(reminder) == privilege.key
-    @reminders.has(reminder) == ((old @reminders).has(reminder) and not is_owned)
+    is_owned = result and (old @by_privilege).owner_of(reminder) == privilege.key
+    if is_owned { not @reminders.has(reminder) } else { @keeps_reminder(old self, reminder) }
   }
 
   key = @find(@privileges, privilege) else return false
   while @by_privilege.members_of(key).last() is some(reminder) {
     decreases @by_privilege.members_of(key).size
     invariant every other: Id<Reminder> {
-      was = (old @by_privilege).owner_of(other)
-      @by_privilege.owner_of(other) == was or (was == key and not @reminders.has(other))
+      @keeps_reminder(old self, other)
+        or ((old @by_privilege).owner_of(other) == key and not @reminders.has(other))
     }
 
     @drop_reminder(reminder)
