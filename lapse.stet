@@ -207,7 +207,34 @@ pub fn Tracker.log(edit self, pilot: PilotId, entries: [Entry], today: Date) fai
   claim succeeds == ((old self).has_pilot(pilot) and entries.all(entry => entry.date <= today))
   claim if fails { identical(self, old self) }
   claim if succeeds {
-    @pilots.at(pilot.key).logbook == (old @pilots).at(pilot.key).logbook + entries
+    was = (old @pilots).at(pilot.key)
+    now = @pilots.at(pilot.key)
+    @has_pilot(pilot) and now.name == was.name and now.logbook == was.logbook + entries
+  }
+
+  // Besides that logbook, only the lapse dates of that pilot's reminders change.
+  claim identical(self, Tracker { ..old self, pilots: @pilots, reminders: @reminders })
+  claim every other: Id<Pilot> { other == pilot.key or @keeps_pilot(old self, other) }
+  claim every reminder: Id<Reminder> {
+    if (old @by_pilot).owner_of(reminder) == pilot.key {
+      now = @reminders.at(reminder)
+      identical(now, Reminder { ..(old @reminders).at(reminder), lapse_date: now.lapse_date })
+    } else {
+      @keeps_reminder(old self, reminder)
+    }
+  }
+
+  // A lapse date only moves later, and that sets a reminder again. The exception is a `fired_for`
+  // from before a restart that's ahead of the logbook, since the date may have just caught up.
+  claim every reminder: Id<Reminder> {
+    if (old @reminders).has(reminder) {
+      was = (old @reminders).at(reminder)
+      now = @reminders.at(reminder)
+      is_ahead = not currency.is_no_earlier(was.lapse_date, was.fired_for)
+      now.lapse_date == was.lapse_date
+        or (currency.is_no_earlier(now.lapse_date, was.lapse_date)
+          and (now.is_pending() or is_ahead))
+    }
   }
 
   // Only a new lapse date sets a reminder again.
@@ -238,7 +265,24 @@ pub fn Tracker.log(edit self, pilot: PilotId, entries: [Entry], today: Date) fai
       }
     }
 
+    invariant every other: Id<Reminder> {
+      if @by_pilot.owner_of(other) == pilot_key {
+        was = (old @reminders).at(other)
+        now = @reminders.at(other)
+        identical(now, Reminder { ..was, lapse_date: now.lapse_date })
+          and currency.is_no_earlier(now.lapse_date, was.lapse_date)
+      } else {
+        @keeps_reminder(old self, other)
+      }
+    }
+
     privilege = @by_privilege.owner_of(reminder) else panic("every reminder has a privilege")
+    proof currency.entries_only_extend(
+      @privileges.at(privilege),
+      (old @pilots).at(pilot_key).logbook,
+      @pilots.at(pilot_key).logbook,
+    )
+
     lapse_date = @privileges.at(privilege).lapse_date(@pilots.at(pilot_key).logbook)
     @reminders.at(reminder).lapse_date = lapse_date
   }

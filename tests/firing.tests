@@ -106,6 +106,18 @@ test "a notice from before a restart isn't sent again" {
   })
 }
 
+test "a notice from before a restart isn't sent again if the logbook is replayed afterward" {
+  runs.keeping(() => {
+    var tracker = Tracker.new()
+    pilot = tracker.add_pilot("Ann")
+    privilege = tracker.add_privilege(passengers())
+    _ = tracker.add_reminder(pilot, privilege, 14, mail, fired_for: day("2027-01-18"))
+    for date in ["2026-08-01", "2026-10-20"] { tracker.log(pilot, [landings(date, 3)], today) }
+    tracker.fire_due(today)
+    expect Mail.sent == [] and tracker.pending() == []
+  })
+}
+
 fn slow_mail(notice: Notice) fails NotSent {
   if tasks.sleep(10s) is not :woke { fail NotSent { reason: "out of time" } }
   mail(notice)
