@@ -352,7 +352,11 @@ spec fn Tracker.is_set_for(self, pending: Pending) -> Bool {
 
 // Lists the reminders that are set for a day, earliest first.
 pub fn Tracker.pending(self) -> List<Pending> {
-  claim every each in result { @is_set_for(each) }
+  claim every each in result {
+    @is_set_for(each) and @reminders.at(each.reminder.key).is_pending()
+  }
+
+  claim result.all_distinct(each => each.reminder)
   claim every j in 0..result.size {
     every i in 0..j { result[i].fires_on <= result[j].fires_on }
   }
@@ -371,6 +375,14 @@ pub fn Tracker.pending(self) -> List<Pending> {
         any each in pending { each.reminder.key == other }
       }
     }
+
+    invariant every each in pending {
+      @is_set_for(each)
+        and @reminders.at(each.reminder.key).is_pending()
+        and ids[..at].has(each.reminder.key)
+    }
+
+    invariant pending.all_distinct(each => each.reminder)
 
     fires_on = @reminders.at(reminder).fires_on() else continue
     pilot = @by_pilot.owner_of(reminder) else panic("every reminder has a pilot")
