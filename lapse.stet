@@ -405,6 +405,32 @@ spec fn Tracker.is_current_on(self, pilot: PilotId, privilege: PrivilegeId, day:
     and @privileges.at(privilege.key).is_current_on(@pilots.at(pilot.key).logbook, day)
 }
 
+spec fn Tracker.is_due(self, key: Id<Reminder>, today: Date) -> Bool {
+  @reminders.has(key) and @reminders.at(key).is_due(today)
+}
+
+// True if the notice names a reminder and its owners, and tells the truth about them.
+spec fn Tracker.is_true(self, notice: Notice, today: Date) -> Bool {
+  @has_reminder(notice.reminder)
+    and @has_pilot(notice.pilot)
+    and @has_privilege(notice.privilege)
+    and @by_pilot.owner_of(notice.reminder.key) == notice.pilot.key
+    and @by_privilege.owner_of(notice.reminder.key) == notice.privilege.key
+    and notice.pilot_name == @pilots.at(notice.pilot.key).name
+    and notice.privilege_name == @privileges.at(notice.privilege.key).name
+    and notice.lapse_date == @reminders.at(notice.reminder.key).lapse_date
+    and notice.days_left == time.epoch_day(notice.lapse_date) - time.epoch_day(today)
+}
+
+// True if the notice's reminder is set for no later a day than the other's, and isn't the same one.
+spec fn Tracker.may_precede(self, notice: Notice, other: Notice) -> Bool {
+  notice.reminder != other.reminder
+    and @has_reminder(notice.reminder)
+    and @has_reminder(other.reminder)
+    and notice.days_left - @reminders.at(notice.reminder.key).lead
+      <= other.days_left - @reminders.at(other.reminder.key).lead
+}
+
 // Calls the action of each reminder that's set for today or earlier, earliest first. If some of
 // them fail, the rest are still called, and the next call tries those again.
 pub fn Tracker.fire_due(edit self, today: Date) fails Undelivered uses tasks {
@@ -422,6 +448,20 @@ pub fn Tracker.fire_due(edit self, today: Date) fails Undelivered uses tasks {
     (old self).is_current_on(notice.pilot, notice.privilege, currency.day_before(notice.lapse_date))
   }
 
+  // Only a reminder that's due fires, and it's given its own notice.
+  claim before Reminder.fire(reminder, notice) {
+    (old self).is_due(notice.reminder.key, today)
+      and (old self).is_true(notice, today)
+      and identical(reminder, (old @reminders).at(notice.reminder.key))
+  }
+
+  // They fire earliest first, and none fires twice.
+  claim before Reminder.fire(_, notice) {
+    every earlier: Notice {
+      if Reminder.fire(notice: earlier) called { (old self).may_precede(earlier, notice) }
+    }
+  }
+
   // If no action failed, nothing that's due is left.
   claim if succeeds {
     every reminder: Id<Reminder> {
@@ -437,6 +477,14 @@ pub fn Tracker.fire_due(edit self, today: Date) fails Undelivered uses tasks {
           and @reminders.has(reminder)
           and @reminders.at(reminder).is_due(today) {
         any each in pending[at..] { each.reminder.key == reminder }
+      }
+    }
+
+    invariant every i in at..pending.size { @keeps_reminder(old self, pending[i].reminder.key) }
+    invariant every earlier: Notice {
+      if Reminder.fire(notice: earlier) called {
+        (old self).is_true(earlier, today)
+          and any i in 0..at { pending[i].reminder == earlier.reminder }
       }
     }
 
