@@ -431,6 +431,32 @@ spec fn Tracker.may_precede(self, notice: Notice, other: Notice) -> Bool {
       <= other.days_left - @reminders.at(other.reminder.key).lead
 }
 
+spec fn was_sent(key: Id<Reminder>) -> Bool {
+  any Reminder.fire(_, notice) returned _ { notice.reminder.key == key }
+}
+
+// True if the reminder is as it was, except that it has fired for its lapse date if it was sent.
+spec fn Tracker.records_sending(self, was: Tracker, key: Id<Reminder>) -> Bool {
+  if was_sent(key) {
+    was.reminders.get(key) is some(reminder)
+      and @reminders.has(key)
+      and identical(@reminders.at(key), Reminder { ..reminder, fired_for: reminder.lapse_date })
+  } else {
+    @keeps_reminder(was, key)
+  }
+}
+
+spec fn is_true_failure(failure: Failure) -> Bool {
+  not was_sent(failure.notice.reminder.key)
+    and any Reminder.fire(_, notice) failed problem {
+      notice == failure.notice and problem.reason == failure.reason
+    }
+}
+
+spec fn is_listed(key: Id<Reminder>, failures: [Failure]) -> Bool {
+  any failure in failures { failure.notice.reminder.key == key }
+}
+
 // Calls the action of each reminder that's set for today or earlier, earliest first. If some of
 // them fail, the rest are still called, and the next call tries those again.
 pub fn Tracker.fire_due(edit self, today: Date) fails Undelivered uses tasks {
@@ -469,6 +495,21 @@ pub fn Tracker.fire_due(edit self, today: Date) fails Undelivered uses tasks {
     }
   }
 
+  // A reminder whose notice got through records that, and nothing else changes. So one that isn't
+  // due is left alone, and one whose action failed stays pending.
+  claim identical(self, Tracker { ..old self, reminders: @reminders })
+  claim every key: Id<Reminder> { @records_sending(old self, key) }
+
+  // Each due reminder's notice either gets through or is reported, with the action's own reason.
+  claim every key: Id<Reminder> {
+    (old self).is_due(key, today)
+      == (was_sent(key) or (fails Undelivered { failures } and is_listed(key, failures)))
+  }
+
+  claim if fails Undelivered { failures } {
+    not failures.is_empty() and every failure in failures { is_true_failure(failure) }
+  }
+
   var failures = List<Failure>()
   pending = @pending()
   for at, due in pending {
@@ -486,6 +527,13 @@ pub fn Tracker.fire_due(edit self, today: Date) fails Undelivered uses tasks {
         (old self).is_true(earlier, today)
           and any i in 0..at { pending[i].reminder == earlier.reminder }
       }
+    }
+
+    invariant every key: Id<Reminder> { @records_sending(old self, key) }
+    invariant every failure in failures { is_true_failure(failure) }
+    invariant every i in 0..at {
+      key = pending[i].reminder.key
+      (old self).is_due(key, today) and (was_sent(key) or is_listed(key, failures))
     }
 
     if due.fires_on > today { break }
