@@ -81,6 +81,11 @@ spec fn Reminder.is_due(self, today: Date) -> Bool {
     and time.epoch_day(date) - time.epoch_day(today) <= @lead
 }
 
+// True if the reminder has fired for this lapse date, or has moved on to a later one.
+spec fn Reminder.is_done_with(self, date: Date) -> Bool {
+  @lapse_date is some(lapse) and (date < lapse or (date == lapse and @fired_for == date))
+}
+
 // Returns the day that the reminder is set for, or none if it isn't pending.
 fn Reminder.fires_on(self) -> Date? {
   claim (result is not none) == @is_pending()
@@ -136,6 +141,28 @@ pub type Tracker {
 
   // An id stays good for as long as what it names is there.
   claim every pub method { @stamp == old @stamp }
+
+  // No series of calls sends a reminder twice for one lapse date. It only fires for a date that it
+  // isn't done with, sending makes it done with that date, and no method undoes that.
+  claim every pub method {
+    before Reminder.fire(reminder, notice) { not reminder.is_done_with(notice.lapse_date) }
+  }
+
+  claim every pub method {
+    every Reminder.fire(_, notice) returned _ {
+      @reminders.get(notice.reminder.key) is some(sent) and sent.is_done_with(notice.lapse_date)
+    }
+  }
+
+  claim every pub method {
+    every key: Id<Reminder> {
+      if (old @reminders).has(key) and @reminders.has(key) {
+        every date: Date {
+          if (old @reminders).at(key).is_done_with(date) { @reminders.at(key).is_done_with(date) }
+        }
+      }
+    }
+  }
 
 spec fn Tracker.has_pilot(self, pilot: PilotId) -> Bool {
   pilot.stamp == @stamp and @pilots.has(pilot.key)
