@@ -22,6 +22,7 @@ type Step =
   | replace_pilot(Slot)
   | replace_privilege(Slot, Need, Need?)
   | wait(Span)
+  | restart
   | fire(Slot?)  // Mail to this pilot fails.
 
 data ModelReminder {
@@ -81,6 +82,11 @@ type Club {
   logbooks: List<List<Entry>> = [[], []],
   privileges: List<Privilege>,
   reminders: List<ModelReminder> = [],
+
+  // Ids that were removed, or were given out before a restart.
+  stale_pilots: List<PilotId> = [],
+  stale_privileges: List<PrivilegeId> = [],
+  stale_reminders: List<ReminderId> = [],
 }
 
 // Each pilot starts with a reminder for each privilege, so that short runs have some to fire.
@@ -102,6 +108,7 @@ fn Club.lapse_of(self, reminder: ModelReminder) -> Date? {
 }
 
 fn Club.take_step(edit self, step: Step) {
+  was = copy @reminders
   match step {
     :log(pilot, one, other) => {
       entries = [one, other].map(Flight { activity, count, days_ago } => {
@@ -120,19 +127,58 @@ fn Club.take_step(edit self, step: Step) {
     }
     :replace_pilot(pilot) => {
       expect @tracker.remove_pilot(@pilot_ids[pilot])
+      @stale_pilots.push(@pilot_ids[pilot])
       @pilot_ids[pilot] = @tracker.add_pilot("{pilot}")
       @logbooks[pilot].clear()
       @reminders.retain(reminder => reminder.pilot != pilot)
     }
     :replace_privilege(privilege, first, second) => {
       expect @tracker.remove_privilege(@privilege_ids[privilege])
+      @stale_privileges.push(@privilege_ids[privilege])
       @privileges[privilege] = privilege_of(first, second)
       @privilege_ids[privilege] = @tracker.add_privilege(@privileges[privilege])
       @reminders.retain(reminder => reminder.privilege != privilege)
     }
     :wait(days) => @today = shift(@today, days)
+    :restart => @restart()
     :fire(unreachable) => @fire(unreachable)
   }
+
+  for gone in was {
+    if not @reminders.any(reminder => reminder.id == gone.id) { @stale_reminders.push(gone.id) }
+  }
+}
+
+// Rebuilds the tracker as README.md says to. The model remembers every notice, not just the last.
+fn Club.restart(edit self) {
+  @stale_pilots.extend(@pilot_ids)
+  @stale_privileges.extend(@privilege_ids)
+  @tracker = Tracker.new()
+  for slot in 0..2 {
+    @pilot_ids[slot] = @tracker.add_pilot("{slot}")
+    @privilege_ids[slot] = @tracker.add_privilege(@privileges[slot])
+    @tracker.log(@pilot_ids[slot], @logbooks[slot], @today)
+  }
+
+  for edit reminder in @reminders {
+    pilot = @pilot_ids[reminder.pilot]
+    privilege = @privilege_ids[reminder.privilege]
+    reminder.id = @tracker.add_reminder(pilot, privilege, reminder.lead, mail, reminder.told.last())
+  }
+}
+
+fn Club.try_stale_ids(edit self) {
+  for pilot in @stale_pilots {
+    expect @tracker.log(pilot, [], @today) fails :unknown_pilot
+    expect not @tracker.remove_pilot(pilot)
+  }
+
+  for privilege in @stale_privileges {
+    expect @tracker.add_reminder(@pilot_ids[0], privilege, 0, mail) fails :unknown_privilege
+    expect not @tracker.remove_privilege(privilege)
+  }
+
+  for reminder in @stale_reminders { expect not @tracker.remove_reminder(reminder) }
 }
 
 fn Club.fire(edit self, unreachable: Slot?) {
@@ -185,6 +231,7 @@ test "a tracker agrees with the model" (one: Need, other: Need, lead: Span, step
     var club = Club.new(one, other, lead)
     for step in steps {
       club.take_step(step)
+      club.try_stale_ids()
       club.compare_pending()
     }
 
