@@ -95,6 +95,30 @@ test "an action that fails holds up no other, and is tried again" {
   })
 }
 
+fn bounce(notice: Notice, reason: Str) fails NotSent {
+  mail(notice)
+  fail NotSent { reason }
+}
+
+test "each call tries a failing action once, and reports that action's own reason" {
+  runs.keeping(() => {
+    var tracker = Tracker.new()
+    (pilot, privilege) = enroll(edit tracker, "Ann")
+    second = tracker.add_reminder(pilot, privilege, 14, notice => bounce(notice, "no signal"))
+    first = tracker.add_reminder(pilot, privilege, 30, notice => bounce(notice, "bounced"))
+    for _ in 0..2 {
+      var message = ""
+      tracker.fire_due(today) catch problem { message = "{problem}" }
+      expect message.split_text("; ").list() == [
+        "couldn't remind Ann about passengers: bounced",
+        "couldn't remind Ann about passengers: no signal",
+      ]
+    }
+
+    expect Mail.sent.map(notice => notice.reminder) == [first, second, first, second]
+  })
+}
+
 test "a notice from before a restart isn't sent again" {
   runs.keeping(() => {
     var tracker = Tracker.new()

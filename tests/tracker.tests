@@ -1,5 +1,5 @@
 import idmap { Id }
-import lapse { PilotId, PrivilegeId, Tracker }
+import lapse { Count, Days, Entry, EntryDate, Months, PilotId, PrivilegeId, Refusal, Tracker }
 import runs
 import time { Date }
 import ./club { day, landings, passengers, today }
@@ -35,6 +35,34 @@ test "an id that wasn't given out is refused" {
   expect tracker.log(no_pilot, [], today) fails :unknown_pilot
   expect tracker.lapse_date(no_pilot, privilege) fails :unknown_pilot
   expect tracker.lapse_date(ann, no_privilege) fails :unknown_privilege
+}
+
+test "a refusal says why" {
+  expect "{Refusal.unknown_pilot}" == "that pilot isn't registered"
+  expect "{Refusal.unknown_privilege}" == "that privilege isn't registered"
+  expect "{Refusal.entry_in_future(today)}"
+    == "an entry is dated 2027-01-07, which is in the future"
+}
+
+test "an entry counts each time that it's logged, but only if it's spelled exactly" {
+  var tracker = Tracker.new()
+  ann = tracker.add_pilot("Ann")
+  privilege = tracker.add_privilege(passengers())
+  entry = landings("2026-10-20", 2)
+  misspelled = ["Landing", "landing ", "landings"].map(activity => Entry { ..entry, activity })
+  tracker.log(ann, misspelled + [entry], today)
+  expect tracker.lapse_date(ann, privilege) is none
+
+  tracker.log(ann, [entry], today)
+  expect tracker.lapse_date(ann, privilege) == day("2027-01-18")
+}
+
+test "outside input is checked against the ranges" {
+  expect [-1, 0, 36_500, 36_501].filter(n => Days.of(n) is not none) == [0, 36_500]
+  expect [-1, 0, 1200, 1201].filter(n => Months.of(n) is not none) == [0, 1200]
+  expect Count.of(0) is none and Count.of(1) == 1
+  for date in ["0101-01-01", "9898-12-31"] { expect EntryDate.of(day(date)) is not none }
+  for date in ["0100-12-31", "9899-01-01"] { expect EntryDate.of(day(date)) is none }
 }
 
 fn ignore(_notice: lapse.Notice) {}
