@@ -12,9 +12,11 @@ None.
 6. Every reminder belongs to a registered pilot and privilege, and removing either removes it.
 7. The pilot really was current on the day before the lapse date, and isn't on any day from it on.
 8. A pilot who has never been current has no lapse date, and is never reminded.
+9. An id that was removed, or that another tracker gave out, finds nothing and changes nothing.
 
 ## Other rules
 - A reminder stays registered after it fires. An entry that moves the lapse date sets it again, and if its new day has already come, it fires at the next `fire_due`. That goes for a late entry that only lengthens currency in the past, too.
+- `fired_for` holds back a notice only for that very date. If a reminder fires for an earlier one first, as it can when part of the logbook is missing after a restart, `fired_for` is forgotten.
 - A reminder that's still pending after the lapse fires late, and its notice says that the date has passed.
 - Reminders are independent, so if several for one privilege are overdue, they all fire. Those set for the same day fire in no promised order.
 - A landing on day D, with a window of 90 days, lapses on D + 90. A window of zero days is never met.

@@ -43,16 +43,32 @@ fn main() {
 - **Privileges.** A pilot is current on a day when all of a privilege's requirements are met on that day. Each is a count of activities within `:days(n)` or `:calendar_months(n)`. An entry counts from its own date until its window ends, whenever it was logged.
 - **Time.** The package reads no clock. Call `fire_due` at least once a day with your local date, after logging the entries that have arrived.
 - **Actions** may use ports and wait. Put any `with` that they need outside `runs.keeping`. One that doesn't get through should `fail lapse.NotSent { reason: "…" }`. It then stays pending, the others still fire, and `fire_due` fails with `Undelivered`, which lists them.
-- **Restarts.** A tracker isn't saved, and tasks can't share one. Rebuild it from your own records, and pass `add_reminder` the `lapse_date` of that reminder's last notice as `fired_for`, or the notice is sent again.
-- **Ids** only work in the tracker that gave them out, so after a restart, use the new ones. Any other tracker refuses them as unknown. It can tell because each draws a random stamp, and the chance that two draw the same one is 1 in 2^53.
+- **Restarts.** A tracker isn't saved, and tasks can't share one. Rebuild it from your own records, and pass `add_reminder` the `lapse_date` of that reminder's last notice as `fired_for`, or the notice is sent again. Log the whole history before the first `fire_due`.
+- **Ids** only work in the tracker that gave them out, so after a restart, use the new ones. Any other tracker refuses them as unknown. It can tell because each draws a random stamp, and the chance that two draw the same one is 1 in 2^53. A `copy` of a tracker has the same stamp and fires the same reminders again, so go on with only one of the two.
 
 ## What's proved
+**Lapse dates**
 - A pilot is current on the day before the lapse date, and on no day from then on. There's no lapse date exactly when there's no day on which the pilot is current.
 - A lapse date depends only on the qualifying entries, in any order, and more entries never move it earlier or take it away.
-- Every pending reminder is set for its lead before the lapse date that the whole logbook gives.
-- Logging entries that leave a lapse date alone doesn't set its reminders again.
-- No reminder fires for a pilot who has never been current, or who will still be current when its lead has gone by.
-- When `fire_due` succeeds, no due reminder is left pending.
-- Every reminder has a registered pilot and privilege. Removing either removes its reminders, and no others.
 
-The rest is only tested, mostly against a plain model: that each due action is really called, once for each lapse date and in order, what its notice says, and that a failed one is tried again. The ranges of dates, counts and leads are checked at run time, unless your own code proves them.
+**Reminders**
+- `pending` lists exactly the pending reminders, each once and earliest first. Each is set for its lead before the lapse date that the whole logbook gives.
+- `log` adds to one pilot's logbook and moves that pilot's reminders, and changes nothing else. If it leaves a lapse date alone, it sets none of its reminders again. If it moves one, it sets them all again, except perhaps one whose `fired_for` was still ahead of the logbook.
+- No reminder fires for a pilot who has never been current, or who will still be current when its lead has gone by.
+- `fire_due` fires exactly the reminders that are due, each once and earliest first. Each notice has the right ids, names, lapse date and days left.
+- A reminder whose action fails stays pending, and is listed in `Undelivered` with its reason. One that isn't due is left alone.
+- Once a reminder's notice has got through, no series of calls on that tracker fires it again for that lapse date.
+
+**Adding and removing**
+- Every reminder has a registered pilot and privilege. Removing either removes its reminders.
+- Adding a pilot, a privilege or a reminder stores what it was given, `fired_for` included, under an id that isn't in use. Adding or removing one leaves everything else as it was.
+- A call is refused, or a removal returns false, exactly when an id is unknown or an entry is in the future. It then changes nothing. An id with another stamp is always unknown.
+
+## Where the proofs stop
+- They follow a reminder as far as `Reminder.fire`, the two lines that call its action. That those call it once, and pass on its failure, is only tested.
+- They're about calls that return or fail, so they don't say what's left after an action panics.
+- They cover one tracker. That two trackers get different stamps, and that a restart with `fired_for` repeats no notice, is only tested.
+- Also only tested: which reason a refusal gives, the messages' words, and that a removed id is never given out again.
+- The ranges of dates, counts and leads are checked at run time, unless your own code proves them.
+
+The tests include random runs against a plain model that counts entries day by day, with late entries, failed actions, removals and restarts.

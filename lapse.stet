@@ -139,7 +139,7 @@ pub type Tracker {
     }
   }
 
-  // An id stays good for as long as what it names is there.
+  // The stamp never changes, or the ids that were given out would stop working.
   claim every pub method { @stamp == old @stamp }
 
   // No series of calls sends a reminder twice for one lapse date. It only fires for a date that it
