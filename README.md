@@ -44,7 +44,8 @@ fn main() {
 - **Time.** The package reads no clock. Call `fire_due` at least once a day with your local date, after logging the entries that have arrived.
 - **Actions** may use ports and wait. Put any `with` that they need outside `runs.keeping`. One that doesn't get through should `fail lapse.NotSent { reason: "…" }`. It then stays pending, the others still fire, and `fire_due` fails with `Undelivered`, which lists them.
 - **Restarts.** A tracker isn't saved, and tasks can't share one. Rebuild it from your own records, and pass `add_reminder` the `lapse_date` of that reminder's last notice as `fired_for`, or the notice is sent again. Log the whole history before the first `fire_due`.
-- **Ids** only work in the tracker that gave them out, so after a restart, use the new ones. Any other tracker refuses them as unknown. It can tell because each draws a random stamp, and the chance that two draw the same one is 1 in 2^53. A `copy` of a tracker has the same stamp and fires the same reminders again, so go on with only one of the two.
+- **Ids** only work in the tracker that gave them out, so after a restart, use the new ones. Any other tracker refuses them as unknown. It can tell because each draws a random stamp, and the chance that two draw the same one is 1 in 2^53.
+- **A tracker can't be copied,** since both would send the same notices. Pass it with `edit`, and reach one in a record or a list with `edit tracker = club.tracker`.
 
 ## What's proved
 **Lapse dates**

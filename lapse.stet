@@ -118,8 +118,9 @@ Refusal is Shown {
   }
 }
 
-// One operator's pilots, privileges and reminders.
-pub type Tracker {
+// One operator's pilots, privileges and reminders. It can't be copied, since a copy would send the
+// same notices again, miss later entries and give out the same ids.
+pub unique type Tracker {
   stamp: Int,
   pilots: IdMap<Pilot> = IdMap.new(),
   privileges: IdMap<Privilege> = IdMap.new(),

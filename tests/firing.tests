@@ -159,3 +159,21 @@ test "actions can wait, and a deadline leaves the rest pending" {
     expect Mail.sent.map(notice => notice.reminder) == reminders
   })
 }
+
+test "trackers that are kept in a list each remember what they sent" {
+  runs.keeping(() => {
+    var trackers = List<Tracker>()
+    for name in ["Ann", "Bo"] {
+      var tracker = Tracker.new()
+      (pilot, privilege) = enroll(edit tracker, name)
+      _ = tracker.add_reminder(pilot, privilege, 14, mail)
+      trackers.push(tracker)
+    }
+
+    edit first = trackers[0]
+    first.fire_due(today)
+    for edit tracker in trackers { tracker.fire_due(day("2027-01-08")) }
+    expect Mail.sent.map(notice => (notice.pilot_name, notice.days_left))
+      == [("Ann", 11), ("Bo", 10)]
+  })
+}
