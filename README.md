@@ -64,6 +64,7 @@ fn main() {
 - Every reminder has a registered pilot and privilege. Removing either removes its reminders.
 - Adding a pilot, a privilege or a reminder stores what it was given, `fired_for` included, under an id that isn't in use. Adding or removing one leaves everything else as it was.
 - A call is refused, or a removal returns false, exactly when an id is unknown or an entry is in the future. It then changes nothing. An id with another stamp is always unknown.
+- No call on a tracker panics, however long the logbook, except perhaps `fire_due`, which runs your actions.
 
 ## Where the proofs stop
 - They follow a reminder as far as `Reminder.fire`, the two lines that call its action. That those call it once, and pass on its failure, is only tested.

@@ -195,6 +195,7 @@ spec fn Tracker.keeps_reminder(self, was: Tracker, key: Id<Reminder>) -> Bool {
 // The stamp is random, since nothing else tells a tracker from the one before a restart. It's
 // small enough to survive as a number in JSON.
 pub fn Tracker.new() -> Tracker uses Random {
+  claim never panics
   claim result.pilots.size() == 0 and result.privileges.size() == 0 and result.reminders.size() == 0
 
   Tracker { stamp: clock.random_id(1 << 53) }
@@ -209,6 +210,7 @@ fn Tracker.find<T>(self, map: IdMap<T>, id: Stamped<T>) -> Id<T>? {
 
 // Registers a pilot with an empty logbook. Two pilots may have the same name.
 pub fn Tracker.add_pilot(edit self, take name: Text) -> PilotId {
+  claim never panics
   claim @has_pilot(result) and not (old self).has_pilot(result)
   claim @pilots.at(result.key).name == name and @pilots.at(result.key).logbook.is_empty()
   claim every other: Id<Pilot> { other == result.key or @keeps_pilot(old self, other) }
@@ -220,6 +222,7 @@ pub fn Tracker.add_pilot(edit self, take name: Text) -> PilotId {
 
 // Registers a privilege for all pilots. Entries that were logged earlier count toward it too.
 pub fn Tracker.add_privilege(edit self, take privilege: Privilege) -> PrivilegeId {
+  claim never panics
   claim @has_privilege(result) and not (old self).has_privilege(result)
   claim @privileges.at(result.key) == privilege
   claim every other: Id<Privilege> { other == result.key or @keeps_privilege(old self, other) }
@@ -232,6 +235,7 @@ pub fn Tracker.add_privilege(edit self, take privilege: Privilege) -> PrivilegeI
 // Adds entries of any past dates, or today's, to a pilot's logbook, and moves that pilot's
 // reminders to match. Each call reads the whole logbook, so pass a long history in one.
 pub fn Tracker.log(edit self, pilot: PilotId, entries: [Entry], today: Date) fails Refusal {
+  claim never panics
   claim succeeds == ((old self).has_pilot(pilot) and entries.all(entry => entry.date <= today))
   claim if fails { identical(self, old self) }
   claim if succeeds {
@@ -320,6 +324,7 @@ pub fn Tracker.log(edit self, pilot: PilotId, entries: [Entry], today: Date) fai
 // if they have never been current.
 pub fn Tracker.lapse_date(self, pilot: PilotId, privilege: PrivilegeId) -> LapseDate?
     fails Refusal {
+  claim never panics
   claim succeeds == (@has_pilot(pilot) and @has_privilege(privilege))
   claim if succeeds {
     result == @privileges.at(privilege.key).lapse_date(@pilots.at(pilot.key).logbook)
@@ -341,6 +346,7 @@ pub fn Tracker.add_reminder(
   take notify: Notify,
   fired_for: Date? = none,
 ) -> ReminderId fails Refusal {
+  claim never panics
   claim succeeds == (@has_pilot(pilot) and @has_privilege(privilege))
   claim if fails { identical(self, old self) }
   claim if succeeds {
@@ -380,6 +386,7 @@ spec fn Tracker.is_set_for(self, pending: Pending) -> Bool {
 
 // Lists the reminders that are set for a day, earliest first.
 pub fn Tracker.pending(self) -> List<Pending> {
+  claim never panics
   claim every each in result {
     @is_set_for(each) and @reminders.at(each.reminder.key).is_pending()
   }
@@ -592,6 +599,7 @@ fn Tracker.notice(self, due: Pending, today: Date) -> Notice {
 
 // Returns false if there was no such reminder.
 pub fn Tracker.remove_reminder(edit self, reminder: ReminderId) -> Bool {
+  claim never panics
   claim result == (old self).has_reminder(reminder)
   claim result or identical(self, old self)
   claim not @has_reminder(reminder)
@@ -611,6 +619,7 @@ fn Tracker.drop_reminder(edit self, reminder: Id<Reminder>) {
 
 // Removes a pilot, with their logbook and reminders. Returns false if there was no such pilot.
 pub fn Tracker.remove_pilot(edit self, pilot: PilotId) -> Bool {
+  claim never panics
   claim result == (old self).has_pilot(pilot)
   claim result or identical(self, old self)
   claim not @has_pilot(pilot)
@@ -639,6 +648,7 @@ pub fn Tracker.remove_pilot(edit self, pilot: PilotId) -> Bool {
 // Removes a privilege, with every pilot's reminders for it. The logbooks keep their entries.
 // Returns false if there was no such privilege.
 pub fn Tracker.remove_privilege(edit self, privilege: PrivilegeId) -> Bool {
+  claim never panics
   claim result == (old self).has_privilege(privilege)
   claim result or identical(self, old self)
   claim not @has_privilege(privilege)

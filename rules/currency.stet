@@ -129,7 +129,13 @@ fn Requirement.tally(self, logbook: [Entry]) -> Tally {
   credits.sort_by(credit => credit.flown)
 
   var totals: List<i128> = [0]
-  for at, credit in credits { totals.push(totals[at] + credit.count) }
+  for at, credit in credits {
+    // No logbook is long enough for its total to overflow.
+    invariant 0 <= totals[at] <= i128(at) * Int.max_value()
+
+    totals.push(totals[at] + credit.count)
+  }
+
   Tally { needed: @count, window: @window, credits, totals }
 }
 
