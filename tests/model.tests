@@ -103,8 +103,9 @@ fn Club.new(one: Need, other: Need, lead: Span) -> Club {
   club
 }
 
-fn Club.lapse_of(self, reminder: ModelReminder) -> Date? {
-  day_after_last_current(@privileges[reminder.privilege], @logbooks[reminder.pilot])
+// Returns the lapse dates by pilot, and then by privilege.
+fn Club.lapse_dates(self) -> List<List<Date?>> {
+  @logbooks.map(logbook => @privileges.map(privilege => day_after_last_current(privilege, logbook)))
 }
 
 fn Club.take_step(edit self, step: Step) {
@@ -183,9 +184,10 @@ fn Club.try_stale_ids(edit self) {
 
 fn Club.fire(edit self, unreachable: Slot?) {
   var to_send = Set<(ReminderId, Date)>(), to_fail = Set<ReminderId>()
+  lapse_dates = @lapse_dates()
   for at in 0..@reminders.size {
     reminder = copy @reminders[at]
-    lapse = @lapse_of(reminder) else continue
+    lapse = lapse_dates[reminder.pilot][reminder.privilege] else continue
     horizon = shift(@today, reminder.lead)
     if is_current(@privileges[reminder.privilege], @logbooks[reminder.pilot], horizon) { continue }
     if reminder.told.has(lapse) { continue }
@@ -210,10 +212,11 @@ fn Club.fire(edit self, unreachable: Slot?) {
 
 fn Club.compare_pending(self) {
   var expected = Set<lapse.Pending>()
+  lapse_dates = @lapse_dates()
   for reminder in @reminders {
     pilot = @pilot_ids[reminder.pilot]
     privilege = @privilege_ids[reminder.privilege]
-    lapse_date = @lapse_of(reminder)
+    lapse_date = lapse_dates[reminder.pilot][reminder.privilege]
     expect @tracker.lapse_date(pilot, privilege) == lapse_date
     if lapse_date is some(date) and not reminder.told.has(date) {
       fires_on = shift(date, -reminder.lead)
