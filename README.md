@@ -42,8 +42,8 @@ fn main() {
 
 - **Privileges.** A pilot is current on a day when all of a privilege's requirements are met on that day. Each is a count of activities within `:days(n)` or `:calendar_months(n)`. An entry counts from its own date until its window ends, whenever it was logged.
 - **Time.** The package reads no clock. Call `fire_due` at least once a day with your local date, after logging the entries that have arrived.
-- **Actions** may use ports and wait. Put any `with` that they need outside `runs.keeping`. One that doesn't get through should `fail lapse.NotSent { reason: "…" }`. It then stays pending, the others still fire, and `fire_due` fails with `Undelivered`, which lists them.
-- **Restarts.** A tracker isn't saved, and tasks can't share one. Rebuild it from your own records, and pass `add_reminder` the `lapse_date` of that reminder's last notice as `fired_for`, or the notice is sent again. Log the whole history before the first `fire_due`.
+- **Actions** may use ports and wait. Put any `with` that they need outside `runs.keeping`. One that doesn't get through should `fail lapse.NotSent { reason: "…" }`. It then stays pending, the others still fire, and `fire_due` fails with `Undelivered`, which lists them. They run one at a time, so give each its own time limit: one that hangs or panics holds up all those after it.
+- **Restarts.** A tracker isn't saved, and tasks can't share one. Rebuild it from your own records, and pass `add_reminder` the `lapse_date` of that reminder's last notice as `fired_for`, or the notice is sent again. Log the whole history before the first `fire_due`, in one call for each pilot, since every call reads the whole logbook.
 - **Ids** only work in the tracker that gave them out, so after a restart, use the new ones. Any other tracker refuses them as unknown. It can tell because each draws a random stamp, and the chance that two draw the same one is 1 in 2^53.
 - **A tracker can't be copied,** since both would send the same notices. Pass it with `edit`, and reach one in a record or a list with `edit tracker = club.tracker`.
 
@@ -67,8 +67,8 @@ fn main() {
 - No call on a tracker panics, however long the logbook, except perhaps `fire_due`, which runs your actions.
 
 ## Where the proofs stop
-- They follow a reminder as far as `Reminder.fire`, the two lines that call its action. That those call it once, and pass on its failure, is only tested.
-- They're about calls that return or fail, so they don't say what's left after an action panics.
+- They follow a reminder as far as `Reminder.fire`, the two lines that call its action. That those call it once with that notice and pass on its failure, and that nothing else calls it, is only tested.
+- Those about `fire_due` hold when it returns or fails, so they don't say what's left after an action panics.
 - They cover one tracker. That two trackers get different stamps, and that a restart with `fired_for` repeats no notice, is only tested.
 - Also only tested: which reason a refusal gives, the messages' words, and that a removed id is never given out again.
 - The ranges of dates, counts and leads are checked at run time, unless your own code proves them.
