@@ -8,6 +8,7 @@ import clock
 import idmap { Groups, Id, IdMap }
 import time { Date, days_between }
 import ./rules/currency
+import ./rules/logbook { Logbook }
 
 pub type Entry = currency.Entry
 pub type EntryDate = currency.EntryDate
@@ -38,7 +39,7 @@ pub type PilotId = Stamped<Pilot>
 pub type PrivilegeId = Stamped<Privilege>
 pub type ReminderId = Stamped<Reminder>
 
-pub type Pilot { name: Text, logbook: List<Entry> = [] }
+pub type Pilot { name: Text, logbook: Logbook = Logbook.new() }
 
 // What a reminder's action is told. `days_left` is 0 or less if the privilege has already lapsed.
 pub data Notice {
@@ -136,7 +137,7 @@ pub unique type Tracker {
       @by_pilot.owner_of(reminder) is some(pilot)
         and @by_privilege.owner_of(reminder) is some(privilege)
         and @reminders.at(reminder).lapse_date
-          == @privileges.at(privilege).lapse_date(@pilots.at(pilot).logbook)
+          == @pilots.at(pilot).logbook.lapse_date(@privileges.at(privilege))
     }
   }
 
@@ -212,7 +213,7 @@ fn Tracker.find<T>(self, map: IdMap<T>, id: Stamped<T>) -> Id<T>? {
 pub fn Tracker.add_pilot(edit self, take name: Text) -> PilotId {
   claim never panics
   claim @has_pilot(result) and not (old self).has_pilot(result)
-  claim @pilots.at(result.key).name == name and @pilots.at(result.key).logbook.is_empty()
+  claim @pilots.at(result.key).name == name and @pilots.at(result.key).logbook.entries().is_empty()
   claim every other: Id<Pilot> { other == result.key or @keeps_pilot(old self, other) }
   claim identical(self, Tracker { ..old self, pilots: @pilots })
 
@@ -241,7 +242,9 @@ pub fn Tracker.log(edit self, pilot: PilotId, entries: [Entry], today: Date) fai
   claim if succeeds {
     was = (old @pilots).at(pilot.key)
     now = @pilots.at(pilot.key)
-    @has_pilot(pilot) and now.name == was.name and now.logbook == was.logbook + entries
+    @has_pilot(pilot)
+      and now.name == was.name
+      and now.logbook.unreferenced == was.logbook.unreferenced + entries
   }
 
   // Besides that logbook, only the lapse dates of that pilot's reminders change.
@@ -279,44 +282,32 @@ pub fn Tracker.log(edit self, pilot: PilotId, entries: [Entry], today: Date) fai
   }
 
   pilot_key = @find(@pilots, pilot) else fail :unknown_pilot
+  refuse_future(entries, today)
+  edit logbook = @pilots.at(pilot_key).logbook
+  logbook.add_entries(entries)
+  affected = @by_pilot.members_of(pilot_key)
+  move_reminders(edit @reminders, affected, @by_privilege, @privileges, logbook)
+}
 
-  // A mistyped year would otherwise keep a pilot current, and silence the reminders, for years.
+// A mistyped year would otherwise keep a pilot current, and silence the reminders, for years.
+fn refuse_future(entries: [Entry], today: Date) fails Refusal {
   if entries.first_where(entry => entry.date > today) is some(entry) {
     fail :entry_in_future(entry.date)
   }
+}
 
-  @pilots.at(pilot_key).logbook.extend(entries)
-  affected = @by_pilot.members_of(pilot_key)
-  for at, reminder in affected {
-    invariant every other: Id<Reminder> {
-      if @by_pilot.owner_of(other) is some(owner)
-          and @by_privilege.owner_of(other) is some(its_privilege)
-          and not affected[at..].has(other) {
-        @reminders.at(other).lapse_date
-          == @privileges.at(its_privilege).lapse_date(@pilots.at(owner).logbook)
-      }
-    }
-
-    invariant every other: Id<Reminder> {
-      if @by_pilot.owner_of(other) == pilot_key {
-        was = (old @reminders).at(other)
-        now = @reminders.at(other)
-        identical(now, Reminder { ..was, lapse_date: now.lapse_date })
-          and currency.is_no_earlier(now.lapse_date, was.lapse_date)
-      } else {
-        @keeps_reminder(old self, other)
-      }
-    }
-
-    privilege = @by_privilege.owner_of(reminder) else panic("every reminder has a privilege")
-    proof currency.entries_only_extend(
-      @privileges.at(privilege),
-      (old @pilots).at(pilot_key).logbook,
-      @pilots.at(pilot_key).logbook,
-    )
-
-    lapse_date = @privileges.at(privilege).lapse_date(@pilots.at(pilot_key).logbook)
-    @reminders.at(reminder).lapse_date = lapse_date
+// Gives the affected reminders the lapse dates of a logbook that has changed. It takes a tracker's
+// fields, since the tracker's claims don't hold until it returns.
+fn move_reminders(
+  edit reminders: IdMap<Reminder>,
+  affected: [Id<Reminder>],
+  by_privilege: Groups<Privilege, Reminder>,
+  privileges: IdMap<Privilege>,
+  logbook: Logbook,
+) {
+  for reminder in affected {
+    privilege = by_privilege.owner_of(reminder) else panic("every reminder has a privilege")
+    reminders.at(reminder).lapse_date = logbook.lapse_date(privileges.at(privilege))
   }
 }
 
@@ -327,12 +318,12 @@ pub fn Tracker.lapse_date(self, pilot: PilotId, privilege: PrivilegeId) -> Lapse
   claim never panics
   claim succeeds == (@has_pilot(pilot) and @has_privilege(privilege))
   claim if succeeds {
-    result == @privileges.at(privilege.key).lapse_date(@pilots.at(pilot.key).logbook)
+    result == @pilots.at(pilot.key).logbook.lapse_date(@privileges.at(privilege.key))
   }
 
   pilot_key = @find(@pilots, pilot) else fail :unknown_pilot
   privilege_key = @find(@privileges, privilege) else fail :unknown_privilege
-  @privileges.at(privilege_key).lapse_date(@pilots.at(pilot_key).logbook)
+  @pilots.at(pilot_key).logbook.lapse_date(@privileges.at(privilege_key))
 }
 
 // Registers a reminder to call `notify` `lead` days before the pilot's privilege lapses, once
@@ -437,7 +428,7 @@ pub fn Tracker.pending(self) -> List<Pending> {
 spec fn Tracker.is_current_on(self, pilot: PilotId, privilege: PrivilegeId, day: Date) -> Bool {
   @has_pilot(pilot)
     and @has_privilege(privilege)
-    and @privileges.at(privilege.key).is_current_on(@pilots.at(pilot.key).logbook, day)
+    and @privileges.at(privilege.key).is_current_on(@pilots.at(pilot.key).logbook.entries(), day)
 }
 
 spec fn Tracker.is_due(self, key: Id<Reminder>, today: Date) -> Bool {
