@@ -8,9 +8,10 @@ import clock
 import idmap { Groups, Id, IdMap }
 import time { Date, days_between }
 import ./rules/currency
-import ./rules/logbook { Logbook }
+import ./rules/logbook as logbooks { Logbook }
 
 pub type Entry = currency.Entry
+pub type Flight = logbooks.Flight
 pub type EntryDate = currency.EntryDate
 pub type LapseDate = currency.LapseDate
 pub type Count = currency.Count
@@ -107,7 +108,7 @@ fn Reminder.fire(edit self, notice: Notice) fails NotSent {
 pub data Pending { reminder: ReminderId, pilot: PilotId, privilege: PrivilegeId, fires_on: Date }
 
 // Why a call was refused. It has then changed nothing.
-pub type Refusal = unknown_pilot | unknown_privilege | entry_in_future(Date)
+pub type Refusal = unknown_pilot | unknown_privilege | entry_in_future(Date) | empty_reference
 
 Refusal is Shown {
   fn text(self) -> Text {
@@ -115,6 +116,7 @@ Refusal is Shown {
       :unknown_pilot => "that pilot isn't registered"
       :unknown_privilege => "that privilege isn't registered"
       :entry_in_future(date) => "an entry is dated {date}, which is in the future"
+      :empty_reference => "a flight's reference is empty"
     }
   }
 }
@@ -287,6 +289,27 @@ pub fn Tracker.log(edit self, pilot: PilotId, entries: [Entry], today: Date) fai
   logbook.add_entries(entries)
   affected = @by_pilot.members_of(pilot_key)
   move_reminders(edit @reminders, affected, @by_privilege, @privileges, logbook)
+}
+
+// Adds the flights whose references are new to a pilot's logbook, and moves that pilot's reminders
+// to match. Any other flight changes nothing. Returns the references that were sent with entries
+// other than those held, each once.
+pub fn Tracker.log_flights(edit self, pilot: PilotId, flights: [Flight], today: Date) -> List<Text>
+    fails Refusal {
+  pilot_key = @find(@pilots, pilot) else fail :unknown_pilot
+  if flights.any(flight => flight.reference.is_empty()) { fail :empty_reference }
+  for flight in flights { refuse_future(flight.entries, today) }
+  edit logbook = @pilots.at(pilot_key).logbook
+  disputed = logbook.add_flights(flights)
+  affected = @by_pilot.members_of(pilot_key)
+  move_reminders(edit @reminders, affected, @by_privilege, @privileges, logbook)
+  disputed
+}
+
+// Lists a pilot's flights as they stand, withdrawn ones included, in the order first logged.
+pub fn Tracker.flights(self, pilot: PilotId) -> List<Flight> fails Refusal {
+  pilot_key = @find(@pilots, pilot) else fail :unknown_pilot
+  @pilots.at(pilot_key).logbook.list_flights()
 }
 
 // A mistyped year would otherwise keep a pilot current, and silence the reminders, for years.

@@ -17,6 +17,13 @@ pub type Count = Int where it >= 1
 // entries.
 pub data Entry { date: EntryDate, activity: Text, count: Count = 1 }
 
+// Each flight's entries, by its reference.
+pub type Flights = Map<Text, List<Entry>>
+
+pub spec fn all_entries(unreferenced: [Entry], flights: Flights) -> [Entry] {
+  unreferenced + flights.values().flat_map(entries => entries)
+}
+
 // How long an entry counts for. Days begin with the entry's own, and calendar months run to the end
 // of the last one, not counting the entry's own.
 pub type Window = days(Days) | calendar_months(Months)
@@ -57,14 +64,17 @@ pub spec fn day_before(day: Date) -> Date { time.date_of_epoch_day(time.epoch_da
 const last_day = Date { year: 9999, month: 12, day: 31 }
 
 // Returns the day after the last one on which the pilot is current, or none if there's no such day.
-// The entries may be in any order.
-pub fn Privilege.lapse_date(self, logbook: [Entry]) -> LapseDate? {
+// The entries may be in any order. Flights are passed apart, since joining them would copy them
+// all.
+pub fn Privilege.lapse_date(self, unreferenced: [Entry], flights: Flights = Map()) -> LapseDate? {
+  spec logbook = all_entries(unreferenced, flights)
+
   claim if result is some(lapse) { @is_current_on(logbook, day_before(lapse)) }
   claim every day: Date {
     if @is_current_on(logbook, day) { is_before(day, result) }
   }
 
-  tallies = @requirements.map(requirement => requirement.tally(logbook))
+  tallies = @requirements.map(requirement => requirement.tally(unreferenced, flights))
 
   // Work back from the end of the calendar. Each pass skips days on which some requirement isn't
   // met, until all of them last as far as the same day.
@@ -112,20 +122,31 @@ spec fn in_force(credits: [Credit], window: Window, day: Date) -> Int {
 
 spec fn Tally.is_met_on(self, day: Date) -> Bool { in_force(@credits, @window, day) >= @needed }
 
-fn Requirement.tally(self, logbook: [Entry]) -> Tally {
-  claim every day: Date { result.is_met_on(day) == (@total_on(logbook, day) >= @count) }
+fn Requirement.add_credits(self, edit credits: List<Credit>, entries: [Entry]) {
+  claim every day: Date {
+    in_force(credits, @window, day) == in_force(old credits, @window, day) + @total_on(entries, day)
+  }
 
-  var credits = List<Credit>()
-  for at, entry in logbook {
+  for at, entry in entries {
     invariant every day: Date {
-      in_force(credits, @window, day) == @total_on(logbook[..at], day)
+      in_force(credits, @window, day)
+        == in_force(old credits, @window, day) + @total_on(entries[..at], day)
     }
 
     if @activities.has(entry.activity) {
       credits.push(Credit { flown: entry.date, count: entry.count })
     }
   }
+}
 
+fn Requirement.tally(self, unreferenced: [Entry], flights: Flights) -> Tally {
+  claim every day: Date {
+    result.is_met_on(day) == (@total_on(all_entries(unreferenced, flights), day) >= @count)
+  }
+
+  var credits = List<Credit>()
+  @add_credits(edit credits, unreferenced)
+  for _, entries in flights { @add_credits(edit credits, entries) }
   credits.sort_by(credit => credit.flown)
 
   var totals: List<i128> = [0]

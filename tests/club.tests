@@ -1,6 +1,8 @@
 // What the tests share.
 
-import lapse { Count, Entry, Notice, NotSent, Privilege, Requirement }
+import lapse {
+  Count, Entry, Flight, Notice, NotSent, PilotId, Privilege, PrivilegeId, Requirement, Tracker,
+}
 import time { Date }
 
 pub const today = Date { year: 2027, month: 1, day: 7 }
@@ -35,4 +37,44 @@ pub Outbox is Mail {
 
 pub fn mail(notice: Notice) fails NotSent {
   if not Mail.send(notice) { fail NotSent { reason: "mailbox full" } }
+}
+
+pub fn flight_a() -> Flight {
+  Flight { reference: "A", entries: [landings("2026-10-20", 3)] }
+}
+
+pub fn flight_b(count: Count) -> Flight {
+  Flight { reference: "B", entries: [landings("2027-01-02", count)] }
+}
+
+// A club whose pilots each have a reminder 14 days before their passenger currency lapses.
+pub data Airfield { tracker: Tracker, passengers: PrivilegeId }
+
+// Also returns Ann, who has flight A, and so lapses on 2027-01-18.
+pub fn open_airfield() -> (Airfield, PilotId) {
+  var tracker = Tracker.new()
+  privilege = tracker.add_privilege(passengers())
+  var airfield = Airfield { tracker, passengers: privilege }
+  ann = airfield.enroll("Ann")
+  expect airfield.send(ann, [flight_a()]) == []
+  expect airfield.set_for(ann) == [day("2027-01-04")]
+  (airfield, ann)
+}
+
+pub fn Airfield.enroll(edit self, name: Str) -> PilotId {
+  pilot = @tracker.add_pilot(name)
+  _ = @tracker.add_reminder(pilot, @passengers, 14, mail)
+  pilot
+}
+
+pub fn Airfield.send(edit self, pilot: PilotId, flights: [Flight]) -> List<Text> {
+  @tracker.log_flights(pilot, flights, today)
+}
+
+pub fn Airfield.lapse_date(self, pilot: PilotId) -> Date? {
+  @tracker.lapse_date(pilot, @passengers)
+}
+
+pub fn Airfield.set_for(self, pilot: PilotId) -> List<Date> {
+  @tracker.pending().filter(each => each.pilot == pilot).map(each => each.fires_on)
 }

@@ -42,6 +42,7 @@ test "a refusal says why" {
   expect "{Refusal.unknown_privilege}" == "that privilege isn't registered"
   expect "{Refusal.entry_in_future(today)}"
     == "an entry is dated 2027-01-07, which is in the future"
+  expect "{Refusal.empty_reference}" == "a flight's reference is empty"
 }
 
 test "an entry counts each time that it's logged, but only if it's spelled exactly" {
