@@ -107,8 +107,16 @@ fn Reminder.fire(edit self, notice: Notice) fails NotSent {
 
 pub data Pending { reminder: ReminderId, pilot: PilotId, privilege: PrivilegeId, fires_on: Date }
 
+// What a correction did to the pilot's lapse date for one privilege.
+pub data LapseChange { privilege: PrivilegeId, before: Date?, after: Date? }
+
 // Why a call was refused. It has then changed nothing.
-pub type Refusal = unknown_pilot | unknown_privilege | entry_in_future(Date) | empty_reference
+pub type Refusal =
+  | unknown_pilot
+  | unknown_privilege
+  | entry_in_future(Date)
+  | empty_reference
+  | unknown_flight(Text)
 
 Refusal is Shown {
   fn text(self) -> Text {
@@ -117,6 +125,7 @@ Refusal is Shown {
       :unknown_privilege => "that privilege isn't registered"
       :entry_in_future(date) => "an entry is dated {date}, which is in the future"
       :empty_reference => "a flight's reference is empty"
+      :unknown_flight(reference) => "that pilot has no flight with the reference \"{reference}\""
     }
   }
 }
@@ -146,8 +155,9 @@ pub unique type Tracker {
   // The stamp never changes, or the ids that were given out would stop working.
   claim every pub method { @stamp == old @stamp }
 
-  // No series of calls sends a reminder twice for one lapse date. It only fires for a date that it
-  // isn't done with, sending makes it done with that date, and no method undoes that.
+  // Without a correction, no series of calls sends a reminder twice for one lapse date. It only
+  // fires for a date that it isn't done with, sending makes it done with that date, and no other
+  // method undoes that. A correction leaves other pilots' reminders alone.
   claim every pub method {
     before Reminder.fire(reminder, notice) { not reminder.is_done_with(notice.lapse_date) }
   }
@@ -158,7 +168,7 @@ pub unique type Tracker {
     }
   }
 
-  claim every pub method {
+  claim every pub method except [correct_flight] {
     every key: Id<Reminder> {
       if (old @reminders).has(key) and @reminders.has(key) {
         every date: Date {
@@ -262,7 +272,8 @@ pub fn Tracker.log(edit self, pilot: PilotId, entries: [Entry], today: Date) fai
   }
 
   // A lapse date only moves later, and that sets a reminder again. The exception is a `fired_for`
-  // from before a restart that's ahead of the logbook, since the date may have just caught up.
+  // that's ahead of the logbook, after a restart or a correction, since the date may have just
+  // caught up.
   claim every reminder: Id<Reminder> {
     if (old @reminders).has(reminder) {
       was = (old @reminders).at(reminder)
@@ -304,6 +315,50 @@ pub fn Tracker.log_flights(edit self, pilot: PilotId, flights: [Flight], today: 
   affected = @by_pilot.members_of(pilot_key)
   move_reminders(edit @reminders, affected, @by_privilege, @privileges, logbook)
   disputed
+}
+
+// Replaces all the entries of the pilot's flight with this reference, and moves that pilot's
+// reminders to match. Giving no entries withdraws it. Returns each privilege whose lapse date
+// changed for the pilot, whether or not it has a reminder.
+pub fn Tracker.correct_flight(
+  edit self,
+  pilot: PilotId,
+  flight: Flight,
+  today: Date,
+) -> List<LapseChange> fails Refusal {
+  pilot_key = @find(@pilots, pilot) else fail :unknown_pilot
+  if flight.reference.is_empty() { fail :empty_reference }
+  refuse_future(flight.entries, today)
+  if not @pilots.at(pilot_key).logbook.flights.has(flight.reference) {
+    fail :unknown_flight(flight.reference)
+  }
+
+  before = @lapse_dates(pilot_key)
+  edit logbook = @pilots.at(pilot_key).logbook
+  logbook.correct(flight)
+  affected = @by_pilot.members_of(pilot_key)
+  move_reminders(edit @reminders, affected, @by_privilege, @privileges, logbook)
+  @changes(before, @lapse_dates(pilot_key))
+}
+
+// Returns the pilot's lapse date for each privilege, in the order of `@privileges.values`.
+fn Tracker.lapse_dates(self, pilot: Id<Pilot>) -> List<LapseDate?> {
+  proved require @pilots.has(pilot)
+
+  @privileges.values.map(privilege => @pilots.at(pilot).logbook.lapse_date(privilege))
+}
+
+fn Tracker.changes(self, before: [LapseDate?], after: [LapseDate?]) -> List<LapseChange> {
+  proved require before.size == @privileges.size() and after.size == @privileges.size()
+
+  var changes = List<LapseChange>()
+  for at, key in @privileges.ids() {
+    if before[at] != after[at] {
+      changes.push(LapseChange { privilege: @stamped(key), before: before[at], after: after[at] })
+    }
+  }
+
+  changes
 }
 
 // Lists a pilot's flights as they stand, withdrawn ones included, in the order first logged.

@@ -42,6 +42,12 @@ pub fn Logbook.add_flights(edit self, sent: [Flight]) -> List<Text> {
   disputed.into_list()
 }
 
+pub fn Logbook.correct(edit self, flight: Flight) {
+  proved require @flights.has(flight.reference)
+
+  @flights[flight.reference] = flight.entries
+}
+
 // True if the two have the same entries, in any order. The sizes are compared first, so that many
 // short resends of a long flight don't each sort it.
 fn are_same(held: [Entry], sent: [Entry]) -> Bool {

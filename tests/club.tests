@@ -14,10 +14,8 @@ pub fn landings(date: Str, count: Count) -> Entry {
 }
 
 pub fn passengers() -> Privilege {
-  Privilege {
-    name: "passengers",
-    requirements: [Requirement { activities: ["landing"], count: 3, window: :days(90) }],
-  }
+  needed = Requirement { activities: ["landing", "night landing"], count: 3, window: :days(90) }
+  Privilege { name: "passengers", requirements: [needed] }
 }
 
 pub port Mail {

@@ -43,6 +43,7 @@ test "a refusal says why" {
   expect "{Refusal.entry_in_future(today)}"
     == "an entry is dated 2027-01-07, which is in the future"
   expect "{Refusal.empty_reference}" == "a flight's reference is empty"
+  expect "{Refusal.unknown_flight("a")}" == `that pilot has no flight with the reference "a"`
 }
 
 test "an entry counts each time that it's logged, but only if it's spelled exactly" {

@@ -1,0 +1,162 @@
+// Correcting and withdrawing flights.
+
+import lapse { Entry, Flight, LapseChange, PilotId, Privilege, Requirement, Tracker }
+import runs
+import time { Date }
+import ./club {
+  Airfield, Mail, Outbox, day, flight_a, flight_b, landings, mail, open_airfield, passengers, today,
+}
+
+with Mail = Outbox {}
+
+fn withdrawn(reference: Str) -> Flight { Flight { reference, entries: [] } }
+
+fn Airfield.correct(edit self, pilot: PilotId, flight: Flight) -> List<LapseChange> {
+  @tracker.correct_flight(pilot, flight, today)
+}
+
+// What a correction returns if it changes the lapse date for passengers alone.
+fn Airfield.moved(self, before: Str, after: Str) -> List<LapseChange> {
+  [LapseChange { privilege: @passengers, before: day(before), after: day(after) }]
+}
+
+// Returns the notices that one firing sends.
+fn Airfield.fire(edit self, date: Str) -> List<(Date, Int)> {
+  Mail.sent = []
+  @tracker.fire_due(day(date))
+  Mail.sent.map(notice => (notice.lapse_date, notice.days_left))
+}
+
+test "a correction brings back a warning, and a resend doesn't undo it" {
+  runs.keeping(() => {
+    var (club, ann) = open_airfield()
+    expect club.send(ann, [flight_b(3)]) == []
+    expect club.fire("2027-01-07") == []
+    expect club.correct(ann, flight_b(1)) == club.moved("2027-04-02", "2027-01-18")
+    expect club.fire("2027-01-07") == [(day("2027-01-18"), 11)]
+    expect club.send(ann, [flight_b(3)]) == ["B"]
+    expect club.lapse_date(ann) == day("2027-01-18")
+  })
+}
+
+// Ann is warned of 2027-01-18, and then logs B, which is withdrawn.
+fn warn_and_withdraw() -> (Airfield, PilotId) {
+  var (club, ann) = open_airfield()
+  expect club.fire("2027-01-04") == [(day("2027-01-18"), 14)]
+  expect club.send(ann, [flight_b(3)]) == []
+  expect club.correct(ann, withdrawn("B")) == club.moved("2027-04-02", "2027-01-18")
+  (club, ann)
+}
+
+test "a correction back to the date last told sets nothing, and a flight can be restored" {
+  runs.keeping(() => {
+    var (club, ann) = warn_and_withdraw()
+    expect club.tracker.pending() == []
+    expect club.correct(ann, flight_b(3)) == club.moved("2027-01-18", "2027-04-02")
+    expect club.set_for(ann) == [day("2027-03-19")]
+  })
+}
+
+test "a date is told again if another was told in between, even after the lapse" {
+  runs.keeping(() => {
+    var (club, ann) = open_airfield()
+    expect club.fire("2027-01-04") == [(day("2027-01-18"), 14)]
+    expect club.send(ann, [flight_b(3)]) == []
+    expect club.fire("2027-03-19") == [(day("2027-04-02"), 14)]
+    expect club.tracker.correct_flight(ann, withdrawn("B"), day("2027-03-20"))
+      == club.moved("2027-04-02", "2027-01-18")
+    expect club.fire("2027-03-20") == [(day("2027-01-18"), -61)]
+    expect club.fire("2027-03-21") == []
+  })
+}
+
+test "a correction reports lost currency, with a reminder or without" {
+  at_night = Requirement { activities: ["night landing"], count: 3, window: :days(90) }
+  by_day = Flight { reference: "C", entries: [landings("2026-12-01", 3)] }
+  by_night = Flight {
+    ..by_day,
+    entries: [Entry { ..by_day.entries[0], activity: "night landing" }],
+  }
+
+  runs.keeping(() => {
+    var (club, ann) = open_airfield()
+    night = club.tracker.add_privilege(Privilege { name: "night", requirements: [at_night] })
+    cy = club.enroll("Cy")
+    expect club.send(cy, [by_night]) == []
+    lapse = day("2027-03-01")
+    expect club.correct(cy, by_day)
+      == [LapseChange { privilege: night, before: lapse, after: none }]
+    expect club.set_for(cy) == [day("2027-02-15")]
+    expect club.correct(cy, withdrawn("C"))
+      == [LapseChange { privilege: club.passengers, before: lapse, after: none }]
+    expect club.set_for(cy) == []
+
+    expect Set.of(club.correct(cy, by_night)) == Set.of([night, club.passengers].map(privilege => {
+      LapseChange { privilege, before: none, after: lapse }
+    }))
+
+    expect club.set_for(ann) == [day("2027-01-04")]
+  })
+}
+
+test "a corrected flight counts together with entries that have no reference" {
+  runs.keeping(() => {
+    var (club, ann) = open_airfield()
+    club.tracker.log(ann, [landings("2026-12-01", 1)], today)
+    expect club.send(ann, [flight_b(2)]) == []
+    expect club.lapse_date(ann) == day("2027-03-01")
+
+    earlier = Flight { reference: "B", entries: [landings("2026-11-15", 2)] }
+    expect club.correct(ann, earlier) == club.moved("2027-03-01", "2027-02-13")
+    expect club.set_for(ann) == [day("2027-01-30")]
+    expect club.correct(ann, withdrawn("B")) == club.moved("2027-02-13", "2027-01-18")
+    expect club.correct(ann, withdrawn("B")) == []
+  })
+}
+
+test "a correction leaves the same entries in other flights and logbooks alone" {
+  runs.keeping(() => {
+    var (club, ann) = open_airfield()
+    bo = club.enroll("Bo")
+    twin = Flight { ..flight_a(), reference: "twin" }
+    expect club.send(ann, [twin]) == [] and club.send(bo, [flight_a()]) == []
+    expect club.correct(ann, withdrawn("A")) == []
+    expect club.tracker.flights(ann) == [withdrawn("A"), twin]
+    expect club.tracker.flights(bo) == [flight_a()]
+  })
+}
+
+test "a correction that's refused changes nothing" {
+  runs.keeping(() => {
+    var (club, ann) = open_airfield()
+    bo = club.enroll("Bo")
+    early = Flight { reference: "A", entries: [landings("2027-01-08", 3)] }
+    expect club.correct(ann, withdrawn("a")) fails :unknown_flight("a")
+    expect club.correct(bo, withdrawn("A")) fails :unknown_flight("A")
+    expect club.correct(ann, early) fails :entry_in_future(Date { day: 8, .. })
+    expect club.correct(bo, early) fails :entry_in_future(Date { day: 8, .. })
+    expect club.correct(ann, Flight { ..early, reference: "" }) fails :empty_reference
+    expect club.tracker.remove_pilot(bo)
+    expect club.correct(bo, withdrawn("")) fails :unknown_pilot
+
+    expect club.tracker.flights(ann) == [flight_a()]
+    expect club.lapse_date(ann) == day("2027-01-18") and club.set_for(ann) == [day("2027-01-04")]
+  })
+}
+
+test "a withdrawal outlasts a restart" {
+  runs.keeping(() => {
+    (was, was_ann) = warn_and_withdraw()
+    saved = was.tracker.flights(was_ann)
+    expect saved == [flight_a(), withdrawn("B")]
+
+    var tracker = Tracker.new()
+    privilege = tracker.add_privilege(passengers())
+    ann = tracker.add_pilot("Ann")
+    expect tracker.log_flights(ann, saved, today) == []
+    _ = tracker.add_reminder(ann, privilege, 14, mail, fired_for: day("2027-01-18"))
+    expect tracker.log_flights(ann, [flight_a(), flight_b(3)], today) == ["B"]
+    expect tracker.lapse_date(ann, privilege) == day("2027-01-18")
+    expect tracker.pending() == [] and tracker.flights(ann) == saved
+  })
+}
