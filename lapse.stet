@@ -43,6 +43,7 @@ pub type ReminderId = Stamped<Reminder>
 pub type Pilot { name: Text, logbook: Logbook = Logbook.new() }
 
 // What a reminder's action is told. `days_left` is 0 or less if the privilege has already lapsed.
+// `replaces` is the date in the reminder's last delivered notice, if this one's is earlier.
 pub data Notice {
   reminder: ReminderId,
   pilot: PilotId,
@@ -51,6 +52,7 @@ pub data Notice {
   privilege_name: Text,
   lapse_date: Date,
   days_left: Int,
+  replaces: Date? = none,
 }
 
 // What an action fails with if its notice didn't get through.
@@ -653,8 +655,8 @@ pub fn Tracker.fire_due(edit self, today: Date) fails Undelivered uses tasks {
 fn Tracker.notice(self, due: Pending, today: Date) -> Notice {
   proved require @is_set_for(due)
 
-  lapse_date =
-    @reminders.at(due.reminder.key).lapse_date else panic("a pending reminder has a date")
+  reminder = @reminders.at(due.reminder.key)
+  lapse_date = reminder.lapse_date else panic("a pending reminder has a date")
   Notice {
     reminder: due.reminder,
     pilot: due.pilot,
@@ -663,6 +665,7 @@ fn Tracker.notice(self, due: Pending, today: Date) -> Notice {
     privilege_name: @privileges.at(due.privilege.key).name,
     lapse_date,
     days_left: days_between(today, lapse_date),
+    replaces: if reminder.fired_for is some(told) and lapse_date < told { told } else { none },
   }
 }
 

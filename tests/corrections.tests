@@ -21,10 +21,10 @@ fn Airfield.moved(self, before: Str, after: Str) -> List<LapseChange> {
 }
 
 // Returns the notices that one firing sends.
-fn Airfield.fire(edit self, date: Str) -> List<(Date, Int)> {
+fn Airfield.fire(edit self, date: Str) -> List<(Date, Int, Date?)> {
   Mail.sent = []
   @tracker.fire_due(day(date))
-  Mail.sent.map(notice => (notice.lapse_date, notice.days_left))
+  Mail.sent.map(notice => (notice.lapse_date, notice.days_left, notice.replaces))
 }
 
 test "a correction brings back a warning, and a resend doesn't undo it" {
@@ -33,7 +33,7 @@ test "a correction brings back a warning, and a resend doesn't undo it" {
     expect club.send(ann, [flight_b(3)]) == []
     expect club.fire("2027-01-07") == []
     expect club.correct(ann, flight_b(1)) == club.moved("2027-04-02", "2027-01-18")
-    expect club.fire("2027-01-07") == [(day("2027-01-18"), 11)]
+    expect club.fire("2027-01-07") == [(day("2027-01-18"), 11, none)]
     expect club.send(ann, [flight_b(3)]) == ["B"]
     expect club.lapse_date(ann) == day("2027-01-18")
   })
@@ -42,7 +42,7 @@ test "a correction brings back a warning, and a resend doesn't undo it" {
 // Ann is warned of 2027-01-18, and then logs B, which is withdrawn.
 fn warn_and_withdraw() -> (Airfield, PilotId) {
   var (club, ann) = open_airfield()
-  expect club.fire("2027-01-04") == [(day("2027-01-18"), 14)]
+  expect club.fire("2027-01-04") == [(day("2027-01-18"), 14, none)]
   expect club.send(ann, [flight_b(3)]) == []
   expect club.correct(ann, withdrawn("B")) == club.moved("2027-04-02", "2027-01-18")
   (club, ann)
@@ -60,13 +60,42 @@ test "a correction back to the date last told sets nothing, and a flight can be 
 test "a date is told again if another was told in between, even after the lapse" {
   runs.keeping(() => {
     var (club, ann) = open_airfield()
-    expect club.fire("2027-01-04") == [(day("2027-01-18"), 14)]
+    expect club.fire("2027-01-04") == [(day("2027-01-18"), 14, none)]
     expect club.send(ann, [flight_b(3)]) == []
-    expect club.fire("2027-03-19") == [(day("2027-04-02"), 14)]
+    expect club.fire("2027-03-19") == [(day("2027-04-02"), 14, none)]
     expect club.tracker.correct_flight(ann, withdrawn("B"), day("2027-03-20"))
       == club.moved("2027-04-02", "2027-01-18")
-    expect club.fire("2027-03-20") == [(day("2027-01-18"), -61)]
+    expect club.fire("2027-03-20") == [(day("2027-01-18"), -61, day("2027-04-02"))]
     expect club.fire("2027-03-21") == []
+  })
+}
+
+test "a notice only replaces the date of one that got through" {
+  runs.keeping(() => {
+    var (club, ann) = open_airfield()
+    expect club.send(ann, [flight_b(3)]) == []
+    expect club.fire("2027-03-19") == [(day("2027-04-02"), 14, none)]
+
+    Mail.unreachable = ["Ann"]
+    earlier = Flight { reference: "B", entries: [landings("2026-12-01", 3)] }
+    expect club.correct(ann, earlier) == club.moved("2027-04-02", "2027-03-01")
+    expect club.fire("2027-03-20") fails lapse.Undelivered { .. }
+
+    Mail.unreachable = []
+    expect club.correct(ann, withdrawn("B")) == club.moved("2027-03-01", "2027-01-18")
+    expect club.fire("2027-03-20") == [(day("2027-01-18"), -61, day("2027-04-02"))]
+  })
+}
+
+test "the date that's handed over after a restart counts as the last notice's" {
+  runs.keeping(() => {
+    var (club, ann) = open_airfield()
+    for (lead, told) in [(20, "2027-01-19"), (19, "2027-01-18"), (18, "2027-01-17")] {
+      _ = club.tracker.add_reminder(ann, club.passengers, lead, mail, fired_for: day(told))
+    }
+
+    lapse = day("2027-01-18")
+    expect club.fire("2027-01-03") == [(lapse, 15, day("2027-01-19")), (lapse, 15, none)]
   })
 }
 
