@@ -1,6 +1,9 @@
 // Compares a Tracker with a plain model, which counts entries day by day and stores no lapse date.
 
-import lapse { Entry, PilotId, Privilege, PrivilegeId, ReminderId, Requirement, Tracker, Window }
+import lapse {
+  Entry, Flight, LapseChange, PilotId, Privilege, PrivilegeId, ReminderId, Requirement, Tracker,
+  Window,
+}
 import runs
 import time { Date }
 import ./club { Mail, Outbox, mail }
@@ -13,10 +16,14 @@ type Few = Int where 1 <= it <= 3
 type Span = Int where 0 <= it <= 40
 type Activity = landing | night | approach
 data Need { activity: Activity, other: Activity, count: Few, span: Span, is_in_months: Bool }
-data Flight { activity: Activity, count: Few, days_ago: Span }
+data Line { activity: Activity, count: Few, days_ago: Span }
+data Sheet { reference: Few, first: Line?, second: Line? }
 
 type Step =
-  | log(Slot, Flight, Flight)
+  | log(Slot, Line, Line)
+  | send(Slot, Sheet, Sheet)
+  | resend(Slot)  // All of the pilot's flights are sent as they stand, but backward.
+  | correct(Slot, Sheet)
   | remind(Slot, Slot, Span)
   | forget(Span)
   | replace_pilot(Slot)
@@ -31,6 +38,26 @@ data ModelReminder {
   privilege: Slot,
   lead: Int,
   told: List<Date> = [],
+}
+
+data ModelPilot {
+  unreferenced: List<Entry> = [],
+  flights: List<Flight> = [],
+  was_corrected: Bool = false,
+}
+
+fn ModelPilot.logbook(self) -> List<Entry> {
+  @unreferenced + @flights.flat_map(flight => flight.entries)
+}
+
+fn ModelPilot.find(self, reference: Str) -> Int? {
+  @flights.find_where(flight => flight.reference == reference)
+}
+
+fn have_same_entries(one: Flight, other: Flight) -> Bool {
+  (one.entries + other.entries).all(entry => {
+    one.entries.count(each => each == entry) == other.entries.count(each => each == entry)
+  })
 }
 
 const start = Date { year: 2027, month: 12, day: 20 }
@@ -79,7 +106,7 @@ type Club {
   pilot_ids: List<PilotId>,
   privilege_ids: List<PrivilegeId>,
   today: Date = start,
-  logbooks: List<List<Entry>> = [[], []],
+  pilots: List<ModelPilot> = [ModelPilot {}, ModelPilot {}],
   privileges: List<Privilege>,
   reminders: List<ModelReminder> = [],
 
@@ -105,20 +132,34 @@ fn Club.new(one: Need, other: Need, lead: Span) -> Club {
 
 // Returns the lapse dates by pilot, and then by privilege.
 fn Club.lapse_dates(self) -> List<List<Date?>> {
-  @logbooks.map(logbook => @privileges.map(privilege => day_after_last_current(privilege, logbook)))
+  @pilots.map(
+    pilot => @privileges.map(privilege => day_after_last_current(privilege, pilot.logbook()))
+  )
+}
+
+fn Club.entry_of(self, line: Line) -> Entry {
+  Entry { date: shift(@today, -line.days_ago), activity: line.activity.name, count: line.count }
+}
+
+fn Club.flight_of(self, sheet: Sheet) -> Flight {
+  entries = [sheet.first, sheet.second].filter_map(line => @entry_of(try line))
+  Flight { reference: "{sheet.reference}", entries }
 }
 
 fn Club.take_step(edit self, step: Step) {
   was = copy @reminders
   match step {
     :log(pilot, one, other) => {
-      entries = [one, other].map(Flight { activity, count, days_ago } => {
-        Entry { date: shift(@today, -days_ago), activity: activity.name, count }
-      })
-
+      entries = [@entry_of(one), @entry_of(other)]
       @tracker.log(@pilot_ids[pilot], entries, @today)
-      @logbooks[pilot].extend(entries)
+      @pilots[pilot].unreferenced.extend(entries)
     }
+    :send(pilot, one, other) => @send(pilot, [@flight_of(one), @flight_of(other)])
+    :resend(pilot) => {
+      flights = @pilots[pilot].flights.reversed()
+      @send(pilot, flights.map(flight => Flight { ..flight, entries: flight.entries.reversed() }))
+    }
+    :correct(pilot, sheet) => @correct(pilot, @flight_of(sheet))
     :remind(pilot, privilege, lead) => {
       id = @tracker.add_reminder(@pilot_ids[pilot], @privilege_ids[privilege], lead, mail)
       @reminders.push(ModelReminder { id, pilot, privilege, lead })
@@ -130,7 +171,7 @@ fn Club.take_step(edit self, step: Step) {
       expect @tracker.remove_pilot(@pilot_ids[pilot])
       @stale_pilots.push(@pilot_ids[pilot])
       @pilot_ids[pilot] = @tracker.add_pilot("{pilot}")
-      @logbooks[pilot].clear()
+      @pilots[pilot] = ModelPilot {}
       @reminders.retain(reminder => reminder.pilot != pilot)
     }
     :replace_privilege(privilege, first, second) => {
@@ -150,15 +191,49 @@ fn Club.take_step(edit self, step: Step) {
   }
 }
 
+fn Club.send(edit self, pilot: Slot, flights: [Flight]) {
+  var disputed = List<Text>()
+  edit model = @pilots[pilot]
+  for flight in flights {
+    if model.find(flight.reference) is some(at) {
+      if not have_same_entries(model.flights[at], flight) { disputed.push_unique(flight.reference) }
+    } else {
+      model.flights.push(flight)
+    }
+  }
+
+  expect @tracker.log_flights(@pilot_ids[pilot], flights, @today).sorted() == disputed.sorted()
+}
+
+fn Club.correct(edit self, pilot: Slot, flight: Flight) {
+  at = @pilots[pilot].find(flight.reference) else {
+    expect @tracker.correct_flight(@pilot_ids[pilot], flight, @today) fails :unknown_flight(_)
+    return
+  }
+
+  before = @lapse_dates()[pilot]
+  @pilots[pilot].flights[at] = flight
+  @pilots[pilot].was_corrected = true
+  after = @lapse_dates()[pilot]
+  expected = [0, 1].filter(slot => before[slot] != after[slot]).map(slot => {
+    LapseChange { privilege: @privilege_ids[slot], before: before[slot], after: after[slot] }
+  })
+
+  changes = @tracker.correct_flight(@pilot_ids[pilot], flight, @today)
+  expect Set.of(changes) == Set.of(expected) and changes.size == expected.size
+}
+
 // Rebuilds the tracker as README.md says to. The model remembers every notice, not just the last.
 fn Club.restart(edit self) {
+  saved = @pilot_ids.map(pilot => @tracker.flights(pilot))
   @stale_pilots.extend(@pilot_ids)
   @stale_privileges.extend(@privilege_ids)
   @tracker = Tracker.new()
   for slot in 0..2 {
     @pilot_ids[slot] = @tracker.add_pilot("{slot}")
     @privilege_ids[slot] = @tracker.add_privilege(@privileges[slot])
-    @tracker.log(@pilot_ids[slot], @logbooks[slot], @today)
+    @tracker.log(@pilot_ids[slot], @pilots[slot].unreferenced, @today)
+    expect @tracker.log_flights(@pilot_ids[slot], saved[slot], @today) == []
   }
 
   for edit reminder in @reminders {
@@ -171,6 +246,13 @@ fn Club.restart(edit self) {
 fn Club.try_stale_ids(edit self) {
   for pilot in @stale_pilots {
     expect @tracker.log(pilot, [], @today) fails :unknown_pilot
+    expect @tracker.log_flights(pilot, [], @today) fails :unknown_pilot
+    expect @tracker.correct_flight(
+      pilot,
+      Flight { reference: "1", entries: [] },
+      @today,
+    ) fails :unknown_pilot
+    expect @tracker.flights(pilot) fails :unknown_pilot
     expect not @tracker.remove_pilot(pilot)
   }
 
@@ -183,18 +265,20 @@ fn Club.try_stale_ids(edit self) {
 }
 
 fn Club.fire(edit self, unreachable: Slot?) {
-  var to_send = Set<(ReminderId, Date)>(), to_fail = Set<ReminderId>()
+  var to_send = Set<(ReminderId, Date, Date?)>(), to_fail = Set<ReminderId>()
   lapse_dates = @lapse_dates()
   for at in 0..@reminders.size {
     reminder = copy @reminders[at]
     lapse = lapse_dates[reminder.pilot][reminder.privilege] else continue
     horizon = shift(@today, reminder.lead)
-    if is_current(@privileges[reminder.privilege], @logbooks[reminder.pilot], horizon) { continue }
-    if reminder.told.has(lapse) { continue }
+    logbook = @pilots[reminder.pilot].logbook()
+    if is_current(@privileges[reminder.privilege], logbook, horizon) { continue }
+    if reminder.told.last() == lapse { continue }
     if unreachable == reminder.pilot {
       to_fail.add(reminder.id)
     } else {
-      to_send.add((reminder.id, lapse))
+      replaces = reminder.told.last_items(1).filter(told => lapse < told)
+      to_send.add((reminder.id, lapse, replaces.first()))
       @reminders[at].told.push(lapse)
     }
   }
@@ -206,7 +290,8 @@ fn Club.fire(edit self, unreachable: Slot?) {
     failed = Set.of(problem.failures.map(failure => failure.notice.reminder))
   }
 
-  expect Set.of(Mail.sent.map(notice => (notice.reminder, notice.lapse_date))) == to_send
+  expect Set.of(Mail.sent.map(notice => (notice.reminder, notice.lapse_date, notice.replaces)))
+    == to_send
   expect Mail.sent.size == to_send.size and failed == to_fail
 }
 
@@ -218,7 +303,9 @@ fn Club.compare_pending(self) {
     privilege = @privilege_ids[reminder.privilege]
     lapse_date = lapse_dates[reminder.pilot][reminder.privilege]
     expect @tracker.lapse_date(pilot, privilege) == lapse_date
-    if lapse_date is some(date) and not reminder.told.has(date) {
+    if lapse_date is some(date) and reminder.told.last() != date {
+      // Only a correction can bring back a date that was ever told.
+      expect @pilots[reminder.pilot].was_corrected or not reminder.told.has(date)
       fires_on = shift(date, -reminder.lead)
       expected.add(lapse.Pending { reminder: reminder.id, pilot, privilege, fires_on })
     }
@@ -236,6 +323,9 @@ test "a tracker agrees with the model" (one: Need, other: Need, lead: Span, step
       club.take_step(step)
       club.try_stale_ids()
       club.compare_pending()
+      for slot, pilot in club.pilots {
+        expect club.tracker.flights(club.pilot_ids[slot]) == pilot.flights
+      }
     }
 
     club.fire(none)
