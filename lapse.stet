@@ -300,6 +300,15 @@ pub fn Tracker.log(edit self, pilot: PilotId, entries: [Entry], today: Date) fai
   refuse_future(entries, today)
   edit logbook = @pilots.at(pilot_key).logbook
   logbook.add_entries(entries)
+  prove every privilege: Privilege {
+    currency.is_no_earlier(
+      logbook.lapse_date(privilege),
+      (old @pilots).at(pilot_key).logbook.lapse_date(privilege),
+    )
+  } by {
+    currency.entries_only_extend(privilege, (old @pilots).at(pilot_key).logbook, logbook)
+  }
+
   affected = @by_pilot.members_of(pilot_key)
   move_reminders(edit @reminders, affected, @by_privilege, @privileges, logbook)
 }
@@ -314,6 +323,15 @@ pub fn Tracker.log_flights(edit self, pilot: PilotId, flights: [Flight], today: 
   for flight in flights { refuse_future(flight.entries, today) }
   edit logbook = @pilots.at(pilot_key).logbook
   disputed = logbook.add_flights(flights)
+  prove every privilege: Privilege {
+    currency.is_no_earlier(
+      logbook.lapse_date(privilege),
+      (old @pilots).at(pilot_key).logbook.lapse_date(privilege),
+    )
+  } by {
+    currency.entries_only_extend(privilege, (old @pilots).at(pilot_key).logbook, logbook)
+  }
+
   affected = @by_pilot.members_of(pilot_key)
   move_reminders(edit @reminders, affected, @by_privilege, @privileges, logbook)
   disputed
@@ -376,6 +394,23 @@ fn refuse_future(entries: [Entry], today: Date) fails Refusal {
   }
 }
 
+// True if the reminder is as it was, except that it has the logbook's lapse date.
+spec fn is_moved(
+  reminders: IdMap<Reminder>,
+  was: IdMap<Reminder>,
+  key: Id<Reminder>,
+  by_privilege: Groups<Privilege, Reminder>,
+  privileges: IdMap<Privilege>,
+  logbook: Logbook,
+) -> Bool {
+  reminders.get(key) is some(now)
+    and was.get(key) is some(before)
+    and identical(now, Reminder { ..before, lapse_date: now.lapse_date })
+    and by_privilege.owner_of(key) is some(privilege)
+    and privileges.has(privilege)
+    and now.lapse_date == logbook.lapse_date(privileges.at(privilege))
+}
+
 // Gives the affected reminders the lapse dates of a logbook that has changed. It takes a tracker's
 // fields, since the tracker's claims don't hold until it returns.
 fn move_reminders(
@@ -385,7 +420,29 @@ fn move_reminders(
   privileges: IdMap<Privilege>,
   logbook: Logbook,
 ) {
-  for reminder in affected {
+  proved require every key in affected {
+    reminders.has(key)
+      and by_privilege.owner_of(key) is some(privilege)
+      and privileges.has(privilege)
+  }
+
+  claim every key: Id<Reminder> {
+    if affected.has(key) {
+      is_moved(reminders, old reminders, key, by_privilege, privileges, logbook)
+    } else {
+      identical(reminders.get(key), (old reminders).get(key))
+    }
+  }
+
+  for at, reminder in affected {
+    invariant every key: Id<Reminder> {
+      if affected[..at].has(key) {
+        is_moved(reminders, old reminders, key, by_privilege, privileges, logbook)
+      } else {
+        identical(reminders.get(key), (old reminders).get(key))
+      }
+    }
+
     privilege = by_privilege.owner_of(reminder) else panic("every reminder has a privilege")
     reminders.at(reminder).lapse_date = logbook.lapse_date(privileges.at(privilege))
   }

@@ -3,6 +3,7 @@
 part laws
 
 import time { Date }
+import ./logbook { Logbook }
 
 // A window or a lead is at most a century, and an entry is more than a century from either end of
 // the calendar. So every lapse date and every reminder's date is one that a Date can hold.
@@ -146,7 +147,22 @@ fn Requirement.tally(self, unreferenced: [Entry], flights: Flights) -> Tally {
 
   var credits = List<Credit>()
   @add_credits(edit credits, unreferenced)
-  for _, entries in flights { @add_credits(edit credits, entries) }
+  for at in 0..flights.size {
+    invariant every day: Date {
+      in_force(credits, @window, day)
+        == @total_on(unreferenced, day)
+          + flights.values()[..at].sum(entries => @total_on(entries, day))
+    }
+
+    @add_credits(edit credits, flights.value_at(at))
+  }
+
+  prove every day: Date {
+    in_force(credits, @window, day) == @total_on(all_entries(unreferenced, flights), day)
+  } by {
+    total_by_flights(self, unreferenced, flights, day)
+  }
+
   credits.sort_by(credit => credit.flown)
 
   var totals: List<i128> = [0]

@@ -7,20 +7,59 @@ pub spec fn is_no_earlier(later: Date?, earlier: Date?) -> Bool {
   if earlier is some(was) { later is some(now) and was <= now }
 }
 
-// More entries never move a lapse date earlier, whatever their dates.
-pub proof fn entries_only_extend(privilege: Privilege, logbook: [Entry], longer: [Entry]) {
-  require logbook.size <= longer.size and longer[..logbook.size] == logbook
+proof fn total_by_flights(need: Requirement, unreferenced: [Entry], flights: Flights, day: Date) {
+  spec each = flights.values()
 
-  claim is_no_earlier(privilege.lapse_date(longer), privilege.lapse_date(logbook))
+  claim need.total_on(all_entries(unreferenced, flights), day)
+    == need.total_on(unreferenced, day) + each.sum(entries => need.total_on(entries, day))
+
+  sum_by_pieces(each.flat_map(entries => entries), each, entry => need.counted_on(entry, day))
+}
+
+// More entries never move a lapse date earlier, whatever their dates.
+pub proof fn entries_only_extend(privilege: Privilege, logbook: Logbook, longer: Logbook) {
+  require logbook.is_start_of(longer)
+
+  claim is_no_earlier(longer.lapse_date(privilege), logbook.lapse_date(privilege))
+
+  prove every day: Date {
+    every requirement in privilege.requirements {
+      requirement.total_on(logbook.entries(), day) <= requirement.total_on(longer.entries(), day)
+    }
+  } by {
+    totals_only_grow(requirement, logbook, longer, day)
+  }
 
   lapses_no_earlier(privilege, logbook, longer)
 }
 
-// Two logbooks with the same qualifying entries, in any order, give the same lapse date.
-pub proof fn only_qualifying_entries_matter(privilege: Privilege, one: [Entry], other: [Entry]) {
+proof fn totals_only_grow(need: Requirement, logbook: Logbook, longer: Logbook, day: Date) {
+  spec each = longer.flights.values()
+  spec kept = logbook.flights.size
+
+  require logbook.is_start_of(longer)
+
+  claim need.total_on(logbook.entries(), day) <= need.total_on(longer.entries(), day)
+
+  total_by_flights(need, logbook.unreferenced, logbook.flights, day)
+  total_by_flights(need, longer.unreferenced, longer.flights, day)
+  prove need.total_on(logbook.unreferenced, day) <= need.total_on(longer.unreferenced, day)
+  prove identical(each[..kept], logbook.flights.values())
+  prove every entries in each { need.total_on(entries, day) >= 0 }
+  prove each[kept..].sum(entries => need.total_on(entries, day)) >= 0
+  prove each[..kept].sum(entries => need.total_on(entries, day))
+    <= each.sum(entries => need.total_on(entries, day))
+}
+
+// Two logbooks with the same qualifying entries give the same lapse date, in any order, in any
+// flights or none, and whatever corrections led to them.
+pub proof fn only_qualifying_entries_matter(privilege: Privilege, first: Logbook, second: Logbook) {
+  spec one = first.entries()
+  spec other = second.entries()
+
   require is_permutation(privilege.qualifying(one), privilege.qualifying(other))
 
-  claim privilege.lapse_date(one) == privilege.lapse_date(other)
+  claim first.lapse_date(privilege) == second.lapse_date(privilege)
 
   prove every day: Date {
     every requirement in privilege.requirements {
@@ -33,20 +72,22 @@ pub proof fn only_qualifying_entries_matter(privilege: Privilege, one: [Entry], 
     prove requirement.total_on(other, day) == requirement.total_on(privilege.qualifying(other), day)
   }
 
-  lapses_no_earlier(privilege, one, other)
-  lapses_no_earlier(privilege, other, one)
+  lapses_no_earlier(privilege, first, second)
+  lapses_no_earlier(privilege, second, first)
 }
 
 // A logbook that's current whenever another one is doesn't lapse before it.
-proof fn lapses_no_earlier(privilege: Privilege, worse: [Entry], better: [Entry]) {
+proof fn lapses_no_earlier(privilege: Privilege, worse: Logbook, better: Logbook) {
   require every day: Date {
-    if privilege.is_current_on(worse, day) { privilege.is_current_on(better, day) }
+    if privilege.is_current_on(worse.entries(), day) {
+      privilege.is_current_on(better.entries(), day)
+    }
   }
 
-  claim is_no_earlier(privilege.lapse_date(better), privilege.lapse_date(worse))
+  claim is_no_earlier(better.lapse_date(privilege), worse.lapse_date(privilege))
 
-  prove if privilege.lapse_date(worse) is some(lapse) {
-    privilege.is_current_on(better, day_before(lapse))
+  prove if worse.lapse_date(privilege) is some(lapse) {
+    privilege.is_current_on(better.entries(), day_before(lapse))
   }
 }
 

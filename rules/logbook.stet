@@ -17,6 +17,13 @@ pub fn Logbook.new() -> Logbook { Logbook {} }
 // Everything that counts toward a privilege.
 pub spec fn Logbook.entries(self) -> [Entry] { currency.all_entries(@unreferenced, @flights) }
 
+// True if `longer` has all that this one does, in the same places, and perhaps more after it.
+pub spec fn Logbook.is_start_of(self, longer: Logbook) -> Bool {
+  @unreferenced.is_prefix_of(longer.unreferenced)
+    and @flights.keys().is_prefix_of(longer.flights.keys())
+    and @flights.values().is_prefix_of(longer.flights.values())
+}
+
 pub fn Logbook.lapse_date(self, privilege: Privilege) -> LapseDate? {
   privilege.lapse_date(@unreferenced, @flights)
 }
@@ -30,8 +37,12 @@ pub fn Logbook.add_entries(edit self, entries: [Entry]) { @unreferenced.extend(e
 // Adds the flights whose references are new, and returns the references that were sent with entries
 // other than those held.
 pub fn Logbook.add_flights(edit self, sent: [Flight]) -> List<Text> {
+  claim (old self).is_start_of(self) and @unreferenced == old @unreferenced
+
   var disputed = Set<Text>()
   for flight in sent {
+    invariant (old self).is_start_of(self)
+
     if @flights.get(flight.reference) is some(held) {
       if not are_same(held, flight.entries) { disputed.add(flight.reference) }
     } else {
