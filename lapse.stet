@@ -154,6 +154,20 @@ pub unique type Tracker {
     }
   }
 
+  // Only a correction moves a lapse date earlier or takes it away, with a reminder or without.
+  claim every pub method except [correct_flight] {
+    every key: Id<Pilot> {
+      if (old @pilots).get(key) is some(was) and @pilots.get(key) is some(now) {
+        every privilege: Privilege {
+          currency.is_no_earlier(
+            now.logbook.lapse_date(privilege),
+            was.logbook.lapse_date(privilege),
+          )
+        }
+      }
+    }
+  }
+
   // The stamp never changes, or the ids that were given out would stop working.
   claim every pub method { @stamp == old @stamp }
 
@@ -207,6 +221,23 @@ spec fn Tracker.keeps_reminder(self, was: Tracker, key: Id<Reminder>) -> Bool {
     and @by_privilege.owner_of(key) == was.by_privilege.owner_of(key)
 }
 
+// True if nothing differs from `was` but one pilot's logbook, and their reminders' lapse dates.
+spec fn Tracker.changed_only_logbook(self, was: Tracker, pilot: Id<Pilot>) -> Bool {
+  identical(self, Tracker { ..was, pilots: @pilots, reminders: @reminders })
+    and @pilots.has(pilot)
+    and was.pilots.has(pilot)
+    and @pilots.at(pilot).name == was.pilots.at(pilot).name
+    and (every other: Id<Pilot> { other == pilot or @keeps_pilot(was, other) })
+    and every key: Id<Reminder> {
+      if was.by_pilot.owner_of(key) == pilot {
+        now = @reminders.at(key)
+        identical(now, Reminder { ..was.reminders.at(key), lapse_date: now.lapse_date })
+      } else {
+        @keeps_reminder(was, key)
+      }
+    }
+}
+
 // The stamp is random, since nothing else tells a tracker from the one before a restart. It's
 // small enough to survive as a number in JSON.
 pub fn Tracker.new() -> Tracker uses Random {
@@ -228,6 +259,7 @@ pub fn Tracker.add_pilot(edit self, take name: Text) -> PilotId {
   claim never panics
   claim @has_pilot(result) and not (old self).has_pilot(result)
   claim @pilots.at(result.key).name == name and @pilots.at(result.key).logbook.entries().is_empty()
+  claim @pilots.at(result.key).logbook.flights.is_empty()
   claim every other: Id<Pilot> { other == result.key or @keeps_pilot(old self, other) }
   claim identical(self, Tracker { ..old self, pilots: @pilots })
 
@@ -254,23 +286,11 @@ pub fn Tracker.log(edit self, pilot: PilotId, entries: [Entry], today: Date) fai
   claim succeeds == ((old self).has_pilot(pilot) and entries.all(entry => entry.date <= today))
   claim if fails { identical(self, old self) }
   claim if succeeds {
-    was = (old @pilots).at(pilot.key)
-    now = @pilots.at(pilot.key)
-    @has_pilot(pilot)
-      and now.name == was.name
-      and now.logbook.unreferenced == was.logbook.unreferenced + entries
-  }
-
-  // Besides that logbook, only the lapse dates of that pilot's reminders change.
-  claim identical(self, Tracker { ..old self, pilots: @pilots, reminders: @reminders })
-  claim every other: Id<Pilot> { other == pilot.key or @keeps_pilot(old self, other) }
-  claim every reminder: Id<Reminder> {
-    if (old @by_pilot).owner_of(reminder) == pilot.key {
-      now = @reminders.at(reminder)
-      identical(now, Reminder { ..(old @reminders).at(reminder), lapse_date: now.lapse_date })
-    } else {
-      @keeps_reminder(old self, reminder)
-    }
+    was = (old @pilots).at(pilot.key).logbook
+    now = @pilots.at(pilot.key).logbook
+    @changed_only_logbook(old self, pilot.key)
+      and now.unreferenced == was.unreferenced + entries
+      and identical(now.flights, was.flights)
   }
 
   // A lapse date only moves later, and that sets a reminder again. The exception is a `fired_for`
@@ -313,11 +333,28 @@ pub fn Tracker.log(edit self, pilot: PilotId, entries: [Entry], today: Date) fai
   move_reminders(edit @reminders, affected, @by_privilege, @privileges, logbook)
 }
 
+spec fn is_valid(flight: Flight, today: Date) -> Bool {
+  flight.reference.size > 0 and every entry in flight.entries { entry.date <= today }
+}
+
 // Adds the flights whose references are new to a pilot's logbook, and moves that pilot's reminders
 // to match. Any other flight changes nothing. Returns the references that were sent with entries
 // other than those held, each once.
 pub fn Tracker.log_flights(edit self, pilot: PilotId, flights: [Flight], today: Date) -> List<Text>
     fails Refusal {
+  claim never panics
+  claim succeeds == ((old self).has_pilot(pilot) and flights.all(flight => is_valid(flight, today)))
+  claim if fails { identical(self, old self) }
+  claim if succeeds {
+    logbook = @pilots.at(pilot.key).logbook
+    @changed_only_logbook(old self, pilot.key)
+      and logbook.has_added((old @pilots).at(pilot.key).logbook, flights)
+      and result.all_distinct(reference => reference)
+      and every reference: Text {
+        result.has(reference) == logbook.disputes(flights, reference)
+      }
+  }
+
   pilot_key = @find(@pilots, pilot) else fail :unknown_pilot
   if flights.any(flight => flight.reference.is_empty()) { fail :empty_reference }
   for flight in flights { refuse_future(flight.entries, today) }
@@ -383,6 +420,10 @@ fn Tracker.changes(self, before: [LapseDate?], after: [LapseDate?]) -> List<Laps
 
 // Lists a pilot's flights as they stand, withdrawn ones included, in the order first logged.
 pub fn Tracker.flights(self, pilot: PilotId) -> List<Flight> fails Refusal {
+  claim never panics
+  claim succeeds == @has_pilot(pilot)
+  claim if succeeds { @pilots.at(pilot.key).logbook.is_listed_as(result) }
+
   pilot_key = @find(@pilots, pilot) else fail :unknown_pilot
   @pilots.at(pilot_key).logbook.list_flights()
 }

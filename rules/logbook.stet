@@ -28,20 +28,61 @@ pub fn Logbook.lapse_date(self, privilege: Privilege) -> LapseDate? {
   privilege.lapse_date(@unreferenced, @flights)
 }
 
+pub spec fn Logbook.is_listed_as(self, list: [Flight]) -> Bool {
+  list.map(flight => flight.reference) == @flights.keys()
+    and list.map(flight => flight.entries) == @flights.values()
+}
+
 pub fn Logbook.list_flights(self) -> List<Flight> {
+  claim @is_listed_as(result)
+
   @flights.map((reference, entries) => Flight { reference, entries })
 }
 
 pub fn Logbook.add_entries(edit self, entries: [Entry]) { @unreferenced.extend(entries) }
 
+// Where a reference first comes in `sent`, or the end if it never does.
+spec fn first_place(sent: [Flight], reference: Text) -> Int {
+  sent.find_where(flight => flight.reference == reference) else sent.size
+}
+
+// True if this is `was`, followed by the first flight sent with each new reference, in that order.
+pub spec fn Logbook.has_added(self, was: Logbook, sent: [Flight]) -> Bool {
+  references = @flights.keys()
+  was.is_start_of(self)
+    and @unreferenced == was.unreferenced
+    and (every flight in sent { @flights.has(flight.reference) })
+    and (every i in was.flights.size..references.size {
+      sent.get(first_place(sent, references[i])) is some(first)
+        and @flights.values()[i] == first.entries
+    })
+    and (every j in was.flights.size..references.size {
+      every i in was.flights.size..j {
+        first_place(sent, references[i]) < first_place(sent, references[j])
+      }
+    })
+}
+
+// True if the reference was sent with entries other than those held.
+pub spec fn Logbook.disputes(self, sent: [Flight], reference: Text) -> Bool {
+  any flight in sent {
+    flight.reference == reference
+      and @flights.get(reference) is some(held)
+      and not is_permutation(held, flight.entries)
+  }
+}
+
 // Adds the flights whose references are new, and returns the references that were sent with entries
 // other than those held.
 pub fn Logbook.add_flights(edit self, sent: [Flight]) -> List<Text> {
-  claim (old self).is_start_of(self) and @unreferenced == old @unreferenced
+  claim @has_added(old self, sent)
+  claim every reference: Text { result.has(reference) == @disputes(sent, reference) }
+  claim result.all_distinct(reference => reference)
 
   var disputed = Set<Text>()
-  for flight in sent {
-    invariant (old self).is_start_of(self)
+  for at, flight in sent {
+    invariant @has_added(old self, sent[..at])
+    invariant every reference: Text { disputed.has(reference) == @disputes(sent[..at], reference) }
 
     if @flights.get(flight.reference) is some(held) {
       if not are_same(held, flight.entries) { disputed.add(flight.reference) }
@@ -62,6 +103,8 @@ pub fn Logbook.correct(edit self, flight: Flight) {
 // True if the two have the same entries, in any order. The sizes are compared first, so that many
 // short resends of a long flight don't each sort it.
 fn are_same(held: [Entry], sent: [Entry]) -> Bool {
+  claim result == is_permutation(held, sent)
+
   held.size == sent.size and in_order(held) == in_order(sent)
 }
 
