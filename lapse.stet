@@ -171,6 +171,20 @@ pub unique type Tracker {
   // The stamp never changes, or the ids that were given out would stop working.
   claim every pub method { @stamp == old @stamp }
 
+  // Two notices in a row from one reminder never name the same date. It never fires for its
+  // `fired_for`, which only `fire_due` changes, and then to the date in a notice that got through.
+  claim every pub method {
+    before Reminder.fire(reminder, notice) { reminder.fired_for != notice.lapse_date }
+  }
+
+  claim every pub method except [fire_due] {
+    every key: Id<Reminder> {
+      if (old @reminders).has(key) and @reminders.has(key) {
+        @reminders.at(key).fired_for == (old @reminders).at(key).fired_for
+      }
+    }
+  }
+
   // Without a correction, no series of calls sends a reminder twice for one lapse date. It only
   // fires for a date that it isn't done with, sending makes it done with that date, and no other
   // method undoes that. A correction leaves other pilots' reminders alone.
@@ -374,6 +388,22 @@ pub fn Tracker.log_flights(edit self, pilot: PilotId, flights: [Flight], today: 
   disputed
 }
 
+spec fn Tracker.reports(self, changes: [LapseChange], was: Logbook, now: Logbook) -> Bool {
+  changes.all_distinct(change => change.privilege)
+    and (every change in changes {
+      @has_privilege(change.privilege)
+        and change.before == was.lapse_date(@privileges.at(change.privilege.key))
+        and change.after == now.lapse_date(@privileges.at(change.privilege.key))
+        and change.before != change.after
+    })
+    and every key: Id<Privilege> {
+      if @privileges.get(key) is some(privilege)
+          and was.lapse_date(privilege) != now.lapse_date(privilege) {
+        any change in changes { change.privilege.key == key }
+      }
+    }
+}
+
 // Replaces all the entries of the pilot's flight with this reference, and moves that pilot's
 // reminders to match. Giving no entries withdraws it. Returns each privilege whose lapse date
 // changed for the pilot, whether or not it has a reminder.
@@ -383,6 +413,35 @@ pub fn Tracker.correct_flight(
   flight: Flight,
   today: Date,
 ) -> List<LapseChange> fails Refusal {
+  claim never panics
+  claim succeeds
+    == ((old self).has_pilot(pilot)
+      and is_valid(flight, today)
+      and (old @pilots).at(pilot.key).logbook.flights.has(flight.reference))
+
+  claim if fails { identical(self, old self) }
+  claim if succeeds {
+    @changed_only_logbook(old self, pilot.key)
+      and @pilots.at(pilot.key).logbook.has_corrected((old @pilots).at(pilot.key).logbook, flight)
+  }
+
+  // Every lapse date that it changes is reported, once and truly, and nothing else is.
+  claim if succeeds {
+    @reports(result, (old @pilots).at(pilot.key).logbook, @pilots.at(pilot.key).logbook)
+  }
+
+  // Nobody's currency is cut short without the club being told.
+  claim if succeeds {
+    every privilege: PrivilegeId {
+      every day: Date {
+        was_current = (old self).is_current_on(pilot, privilege, day)
+        if was_current and not result.any(change => change.privilege == privilege) {
+          @lapse_date(pilot, privilege) is some(lapse) and day < lapse
+        }
+      }
+    }
+  }
+
   pilot_key = @find(@pilots, pilot) else fail :unknown_pilot
   if flight.reference.is_empty() { fail :empty_reference }
   refuse_future(flight.entries, today)
@@ -409,7 +468,21 @@ fn Tracker.changes(self, before: [LapseDate?], after: [LapseDate?]) -> List<Laps
   proved require before.size == @privileges.size() and after.size == @privileges.size()
 
   var changes = List<LapseChange>()
-  for at, key in @privileges.ids() {
+  ids = @privileges.ids()
+  for at, key in ids {
+    invariant changes.all_distinct(change => change.privilege)
+    invariant every change in changes {
+      @has_privilege(change.privilege)
+        and @privileges.position_of(change.privilege.key) < at
+        and change.before == before[@privileges.position_of(change.privilege.key)]
+        and change.after == after[@privileges.position_of(change.privilege.key)]
+        and change.before != change.after
+    }
+
+    invariant every i in 0..at {
+      before[i] == after[i] or any change in changes { change.privilege.key == ids[i] }
+    }
+
     if before[at] != after[at] {
       changes.push(LapseChange { privilege: @stamped(key), before: before[at], after: after[at] })
     }
@@ -624,6 +697,13 @@ spec fn Tracker.is_true(self, notice: Notice, today: Date) -> Bool {
     and notice.privilege_name == @privileges.at(notice.privilege.key).name
     and notice.lapse_date == @reminders.at(notice.reminder.key).lapse_date
     and notice.days_left == time.epoch_day(notice.lapse_date) - time.epoch_day(today)
+    and notice.replaces
+      == date_replaced(@reminders.at(notice.reminder.key).fired_for, notice.lapse_date)
+}
+
+spec fn date_replaced(last_told: Date?, date: Date) -> Date? {
+  told = try last_told
+  if time.epoch_day(told) - time.epoch_day(date) > 0 { told } else { none }
 }
 
 // True if the notice's reminder is set for no later a day than the other's, and isn't the same one.

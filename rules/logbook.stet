@@ -94,10 +94,58 @@ pub fn Logbook.add_flights(edit self, sent: [Flight]) -> List<Text> {
   disputed.into_list()
 }
 
+// True if this is `was`, with that one flight's entries replaced.
+pub spec fn Logbook.has_corrected(self, was: Logbook, flight: Flight) -> Bool {
+  @unreferenced == was.unreferenced
+    and @flights.keys() == was.flights.keys()
+    and @flights.get(flight.reference) == flight.entries
+    and every other: Text {
+      other == flight.reference or @flights.get(other) == was.flights.get(other)
+    }
+}
+
 pub fn Logbook.correct(edit self, flight: Flight) {
   proved require @flights.has(flight.reference)
 
+  claim @has_corrected(old self, flight)
+
   @flights[flight.reference] = flight.entries
+}
+
+// Logging a logbook's list of flights to one that has none restores them, and disputes none.
+pub proof fn listing_restores(saved: Logbook, empty: Logbook, restored: Logbook, list: [Flight]) {
+  require saved.is_listed_as(list), empty.flights.is_empty(), restored.has_added(empty, list)
+
+  claim restored.is_listed_as(list)
+  claim every reference: Text { not restored.disputes(list, reference) }
+
+  prove every i in 0..list.size { first_place(list, list[i].reference) == i }
+
+  restores_first(empty, restored, list, list.size)
+  prove restored.flights.size == list.size by {
+    prove if restored.flights.size > list.size {
+      first_place(list, restored.flights.keys()[list.size]) < list.size
+    }
+  }
+}
+
+// If no reference is repeated, the first `count` flights are added in the places that they had.
+proof fn restores_first(empty: Logbook, restored: Logbook, list: [Flight], count: Int) {
+  spec references = restored.flights.keys()
+
+  require empty.flights.is_empty(), restored.has_added(empty, list), 0 <= count <= list.size
+  require every i in 0..list.size { first_place(list, list[i].reference) == i }
+
+  claim count <= references.size and every i in 0..count { references[i] == list[i].reference }
+
+  if count > 0 {
+    restores_first(empty, restored, list, count - 1)
+    spec next = list[count - 1].reference
+    prove restored.flights.position(next) is some(at) and references[at] == next and at >= count - 1
+    prove first_place(list, references[count - 1]) <= count - 1
+    prove list[first_place(list, references[count - 1])].reference == references[count - 1]
+    prove first_place(list, references[count - 1]) == count - 1
+  }
 }
 
 // True if the two have the same entries, in any order. The sizes are compared first, so that many
