@@ -43,12 +43,7 @@ proof fn totals_only_grow(need: Requirement, logbook: Logbook, longer: Logbook, 
 
   total_by_flights(need, logbook.unreferenced, logbook.flights, day)
   total_by_flights(need, longer.unreferenced, longer.flights, day)
-  prove need.total_on(logbook.unreferenced, day) <= need.total_on(longer.unreferenced, day)
-  prove identical(each[..kept], logbook.flights.values())
-  prove every entries in each { need.total_on(entries, day) >= 0 }
   prove each[kept..].sum(entries => need.total_on(entries, day)) >= 0
-  prove each[..kept].sum(entries => need.total_on(entries, day))
-    <= each.sum(entries => need.total_on(entries, day))
 }
 
 // Two logbooks with the same qualifying entries give the same lapse date, in any order, in any

@@ -119,8 +119,6 @@ pub proof fn listing_restores(saved: Logbook, empty: Logbook, restored: Logbook,
   claim restored.is_listed_as(list)
   claim every reference: Text { not restored.disputes(list, reference) }
 
-  prove every i in 0..list.size { first_place(list, list[i].reference) == i }
-
   restores_first(empty, restored, list, list.size)
   prove restored.flights.size == list.size by {
     prove if restored.flights.size > list.size {
@@ -138,14 +136,7 @@ proof fn restores_first(empty: Logbook, restored: Logbook, list: [Flight], count
 
   claim count <= references.size and every i in 0..count { references[i] == list[i].reference }
 
-  if count > 0 {
-    restores_first(empty, restored, list, count - 1)
-    spec next = list[count - 1].reference
-    prove restored.flights.position(next) is some(at) and references[at] == next and at >= count - 1
-    prove first_place(list, references[count - 1]) <= count - 1
-    prove list[first_place(list, references[count - 1])].reference == references[count - 1]
-    prove first_place(list, references[count - 1]) == count - 1
-  }
+  if count > 0 { restores_first(empty, restored, list, count - 1) }
 }
 
 // True if the two have the same entries, in any order. The sizes are compared first, so that many
