@@ -334,15 +334,6 @@ pub fn Tracker.log(edit self, pilot: PilotId, entries: [Entry], today: Date) fai
   refuse_future(entries, today)
   edit logbook = @pilots.at(pilot_key).logbook
   logbook.add_entries(entries)
-  prove every privilege: Privilege {
-    currency.is_no_earlier(
-      logbook.lapse_date(privilege),
-      (old @pilots).at(pilot_key).logbook.lapse_date(privilege),
-    )
-  } by {
-    currency.entries_only_extend(privilege, (old @pilots).at(pilot_key).logbook, logbook)
-  }
-
   affected = @by_pilot.members_of(pilot_key)
   move_reminders(edit @reminders, affected, @by_privilege, @privileges, logbook)
 }
@@ -370,19 +361,9 @@ pub fn Tracker.log_flights(edit self, pilot: PilotId, flights: [Flight], today: 
   }
 
   pilot_key = @find(@pilots, pilot) else fail :unknown_pilot
-  if flights.any(flight => flight.reference.is_empty()) { fail :empty_reference }
-  for flight in flights { refuse_future(flight.entries, today) }
+  refuse_invalid(flights, today)
   edit logbook = @pilots.at(pilot_key).logbook
   disputed = logbook.add_flights(flights)
-  prove every privilege: Privilege {
-    currency.is_no_earlier(
-      logbook.lapse_date(privilege),
-      (old @pilots).at(pilot_key).logbook.lapse_date(privilege),
-    )
-  } by {
-    currency.entries_only_extend(privilege, (old @pilots).at(pilot_key).logbook, logbook)
-  }
-
   affected = @by_pilot.members_of(pilot_key)
   move_reminders(edit @reminders, affected, @by_privilege, @privileges, logbook)
   disputed
@@ -443,8 +424,7 @@ pub fn Tracker.correct_flight(
   }
 
   pilot_key = @find(@pilots, pilot) else fail :unknown_pilot
-  if flight.reference.is_empty() { fail :empty_reference }
-  refuse_future(flight.entries, today)
+  refuse_invalid([flight], today)
   if not @pilots.at(pilot_key).logbook.flights.has(flight.reference) {
     fail :unknown_flight(flight.reference)
   }
@@ -499,6 +479,13 @@ pub fn Tracker.flights(self, pilot: PilotId) -> List<Flight> fails Refusal {
 
   pilot_key = @find(@pilots, pilot) else fail :unknown_pilot
   @pilots.at(pilot_key).logbook.list_flights()
+}
+
+fn refuse_invalid(flights: [Flight], today: Date) fails Refusal {
+  claim succeeds == flights.all(flight => is_valid(flight, today))
+
+  if flights.any(flight => flight.reference.is_empty()) { fail :empty_reference }
+  for flight in flights { refuse_future(flight.entries, today) }
 }
 
 // A mistyped year would otherwise keep a pilot current, and silence the reminders, for years.

@@ -39,7 +39,15 @@ pub fn Logbook.list_flights(self) -> List<Flight> {
   @flights.map((reference, entries) => Flight { reference, entries })
 }
 
-pub fn Logbook.add_entries(edit self, entries: [Entry]) { @unreferenced.extend(entries) }
+pub fn Logbook.add_entries(edit self, entries: [Entry]) {
+  claim every privilege: Privilege {
+    currency.is_no_earlier(@lapse_date(privilege), (old self).lapse_date(privilege))
+  } by {
+    currency.entries_only_extend(privilege, old self, self)
+  }
+
+  @unreferenced.extend(entries)
+}
 
 // Where a reference first comes in `sent`, or the end if it never does.
 spec fn first_place(sent: [Flight], reference: Text) -> Int {
@@ -78,6 +86,11 @@ pub fn Logbook.add_flights(edit self, sent: [Flight]) -> List<Text> {
   claim @has_added(old self, sent)
   claim every reference: Text { result.has(reference) == @disputes(sent, reference) }
   claim result.all_distinct(reference => reference)
+  claim every privilege: Privilege {
+    currency.is_no_earlier(@lapse_date(privilege), (old self).lapse_date(privilege))
+  } by {
+    currency.entries_only_extend(privilege, old self, self)
+  }
 
   var disputed = Set<Text>()
   for at, flight in sent {
