@@ -1,11 +1,11 @@
 # lapse
 
-A Stet package of reminders that fire before a pilot's privilege lapses. You register pilots, privileges and reminders, and log entries as they arrive, however late. Each entry recomputes the pilot's lapse dates from the whole logbook, and moves their reminders to match.
+A Stet package of reminders that fire before a pilot's privilege lapses. You register pilots, privileges and reminders, and log flights as they arrive, however late. A flight that's sent twice counts once, and a wrong one can be corrected. Each change recomputes the pilot's lapse dates from the whole logbook, and moves their reminders to match.
 
 Add it to your project with `stet add PATH/TO/lapse club/lapse`, and write `may use Random` under its entry in package.stet. Then:
 
 ```stet
-import club/lapse { Entry, Privilege, Requirement, Tracker }
+import club/lapse { Entry, Flight, Privilege, Requirement, Tracker }
 import runs
 import time { Date }
 
@@ -22,7 +22,11 @@ fn main() {
 
     today = Date { year: 2027, month: 1, day: 7 }
     flown = Date { year: 2026, month: 10, day: 20 }
-    tracker.log(ann, [Entry { date: flown, activity: "landing", count: 3 }], today)
+    flight = Flight { reference: "A", entries: [Entry { date: flown, activity: "landing", count: 3 }] }
+    for reference in tracker.log_flights(ann, [flight], today) {
+      Console.print("Flight {reference} was sent again with other entries")
+    }
+
     tracker.fire_due(today)  // Prints "Ann: passengers lapses on 2027-01-18".
   })
 }
@@ -33,37 +37,50 @@ fn main() {
 | Call | What it does |
 |-|-|
 | `add_pilot(name)`, `add_privilege(privilege)` | Registers one, and returns its id. |
-| `add_reminder(pilot, privilege, lead, notify)` | Has `notify` called `lead` days before the lapse, once for each lapse date. |
-| `log(pilot, entries, today)` | Adds entries, in any order. It refuses them all if one is dated after today. |
+| `add_reminder(pilot, privilege, lead, notify)` | Has `notify` called `lead` days before the lapse, unless its last notice named that date. |
+| `log_flights(pilot, flights, today)` | Adds the flights whose references are new to that pilot. Returns the references that were sent with entries other than those held, for someone to look into. |
+| `correct_flight(pilot, flight, today)` | Replaces all the entries of the flight with that reference. Returns a `LapseChange { privilege, before, after }` for each privilege whose lapse date changed. |
+| `flights(pilot)` | Lists the flights as they stand, withdrawn ones included, in the order first logged. |
+| `log(pilot, entries, today)` | Adds entries with no reference, in any order. They count each time that they're logged, and can't be corrected. |
 | `fire_due(today)` | Calls the actions that are due or overdue, earliest first. |
 | `lapse_date(pilot, privilege)` | Returns the day after the last one on which the pilot is current, or none if they never were. |
 | `pending()` | Lists the reminders that are set, with their dates. |
-| `remove_pilot(id)`, `remove_privilege(id)`, `remove_reminder(id)` | Removes one, along with any reminders that belong to it. |
+| `remove_pilot(id)`, `remove_privilege(id)`, `remove_reminder(id)` | Removes one, along with any reminders and flights that belong to it. |
 
 - **Privileges.** A pilot is current on a day when all of a privilege's requirements are met on that day. Each is a count of activities within `:days(n)` or `:calendar_months(n)`. An entry counts from its own date until its window ends, whenever it was logged.
+- **Flights.** A flight is a reference that you choose, and its entries. One with no entries is withdrawn, and a later correction can restore it. A resend changes nothing, so it never undoes a correction. A call is refused whole if a reference is empty or an entry is dated after today, and so is a correction to a reference that the pilot doesn't have.
+- **Corrections** can move a lapse date earlier or take it away, and reminders follow at once. If a notice's date is earlier than that reminder's last one, its `replaces` has the date that the pilot was told before. Read what `correct_flight` returns, since no notice is sent for a privilege that has no reminder, or no lapse date any more.
 - **Time.** The package reads no clock. Call `fire_due` at least once a day with your local date, after logging the entries that have arrived.
 - **Actions** may use ports and wait. Put any `with` that they need outside `runs.keeping`. One that doesn't get through should `fail lapse.NotSent { reason: "…" }`. It then stays pending, the others still fire, and `fire_due` fails with `Undelivered`, which lists them. They run one at a time, so give each its own time limit: one that hangs or panics holds up all those after it.
-- **Restarts.** A tracker isn't saved, and tasks can't share one. Rebuild it from your own records, and pass `add_reminder` the `lapse_date` of that reminder's last notice as `fired_for`, or the notice is sent again. Log the whole history before the first `fire_due`, in one call for each pilot, since every call reads the whole logbook.
+- **Restarts.** A tracker isn't saved, and tasks can't share one. Rebuild it from your own records, and pass `add_reminder` the `lapse_date` of that reminder's last notice as `fired_for`, or the notice is sent again. Save what `flights` lists, and log that first, before any resends, so that corrections and withdrawals still stand. Entries with no reference aren't in that list. Log the whole history before the first `fire_due`, in as few calls as you can, since every call reads the pilot's whole logbook.
 - **Ids** only work in the tracker that gave them out, so after a restart, use the new ones. Any other tracker refuses them as unknown. It can tell because each draws a random stamp, and the chance that two draw the same one is 1 in 2^53.
 - **A tracker can't be copied,** since both would send the same notices. Pass it with `edit`, and reach one in a record or a list with `edit tracker = club.tracker`.
 
 ## What's proved
 **Lapse dates**
 - A pilot is current on the day before the lapse date, and on no day from then on. There's no lapse date exactly when there's no day on which the pilot is current.
-- A lapse date depends only on the qualifying entries, in any order, and more entries never move it earlier or take it away.
+- A lapse date depends only on the qualifying entries, in any order, whichever flights they're in. So after a correction, it's what it would be had the logbook been right from the start.
+- No call but `correct_flight` moves a lapse date earlier or takes it away.
+
+**Flights**
+- `log_flights` adds the first flight sent with each new reference, in that order, and leaves the flights that were held as they were. It returns exactly the references that were sent with other entries, ignoring their order, each once.
+- `correct_flight` replaces one flight's entries. It returns exactly the privileges whose lapse dates changed, each once, with the right dates before and after.
+- Those two and `log` change one pilot's logbook and move that pilot's reminders, and change nothing else.
+- `flights` lists every flight as it stands, in the order first logged. Logging that list for a pilot with no flights restores them.
 
 **Reminders**
 - `pending` lists exactly the pending reminders, each once and earliest first. Each is set for its lead before the lapse date that the whole logbook gives.
-- `log` adds to one pilot's logbook and moves that pilot's reminders, and changes nothing else. If it leaves a lapse date alone, it sets none of its reminders again. If it moves one, it sets them all again, except perhaps one whose `fired_for` was still ahead of the logbook.
+- A reminder is pending exactly when there's a lapse date and it differs from the one in its last delivered notice, or in `fired_for` until it has one.
+- `log` adds its entries and leaves the flights alone. If it leaves a lapse date alone, it sets none of its reminders again. If it moves one, it sets them all again, except perhaps one whose last notice was for a date that the logbook hadn't reached.
 - No reminder fires for a pilot who has never been current, or who will still be current when its lead has gone by.
-- `fire_due` fires exactly the reminders that are due, each once and earliest first. Each notice has the right ids, names, lapse date and days left.
+- `fire_due` fires exactly the reminders that are due, each once and earliest first. Each notice has the right ids, names, lapse date, days left and replaced date.
 - A reminder whose action fails stays pending, and is listed in `Undelivered` with its reason. One that isn't due is left alone.
-- Once a reminder's notice has got through, no series of calls on that tracker fires it again for that lapse date.
+- Two notices in a row that get through from one reminder never name the same date. Once one has got through, no series of calls on that tracker fires it again for that lapse date, unless it includes a correction for that pilot.
 
 **Adding and removing**
 - Every reminder has a registered pilot and privilege. Removing either removes its reminders.
 - Adding a pilot, a privilege or a reminder stores what it was given, `fired_for` included, under an id that isn't in use. Adding or removing one leaves everything else as it was.
-- A call is refused, or a removal returns false, exactly when an id is unknown or an entry is in the future. It then changes nothing. An id with another stamp is always unknown.
+- A call is refused, or a removal returns false, exactly when an id is unknown, a reference is empty, an entry is in the future or the flight to correct isn't there. It then changes nothing. An id with another stamp is always unknown.
 - No call on a tracker panics, however long the logbook, except perhaps `fire_due`, which runs your actions.
 
 ## Where the proofs stop
@@ -73,4 +90,4 @@ fn main() {
 - Also only tested: which reason a refusal gives, the messages' words, and that a removed id is never given out again.
 - The ranges of dates, counts and leads are checked at run time, unless your own code proves them.
 
-The tests include random runs against a plain model that counts entries day by day, with late entries, failed actions, removals and restarts.
+The tests include random runs against a plain model that counts entries day by day, with late entries, resends, corrections, failed actions, removals and restarts. test/many_flights.stet logs, resends and corrects a logbook of 100,000 flights.

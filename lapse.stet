@@ -294,7 +294,8 @@ pub fn Tracker.add_privilege(edit self, take privilege: Privilege) -> PrivilegeI
 }
 
 // Adds entries of any past dates, or today's, to a pilot's logbook, and moves that pilot's
-// reminders to match. Each call reads the whole logbook, so pass a long history in one.
+// reminders to match. They have no reference, so they can't be corrected. Each call reads the whole
+// logbook, so pass a long history in one.
 pub fn Tracker.log(edit self, pilot: PilotId, entries: [Entry], today: Date) fails Refusal {
   claim never panics
   claim succeeds == ((old self).has_pilot(pilot) and entries.all(entry => entry.date <= today))
@@ -564,9 +565,9 @@ pub fn Tracker.lapse_date(self, pilot: PilotId, privilege: PrivilegeId) -> Lapse
   @pilots.at(pilot_key).logbook.lapse_date(@privileges.at(privilege_key))
 }
 
-// Registers a reminder to call `notify` `lead` days before the pilot's privilege lapses, once
-// for each lapse date. After a restart, pass the lapse date in its last notice as `fired_for`, so
-// that the notice isn't sent again.
+// Registers a reminder to call `notify` `lead` days before the pilot's privilege lapses, unless
+// its last notice named that date. After a restart, pass the lapse date in its last notice as
+// `fired_for`, so that the notice isn't sent again.
 pub fn Tracker.add_reminder(
   edit self,
   pilot: PilotId,
