@@ -331,3 +331,16 @@ test "a tracker agrees with the model" (one: Need, other: Need, lead: Span, step
     club.fire(none)
   })
 }
+
+// The steps above seldom fire on both sides of a correction, which a replaced date needs.
+test "it agrees when each correction is followed by a firing" (need: Need, sheets: List<Sheet>) {
+  runs.keeping(() => {
+    var club = Club.new(need, need, 40)
+    for sheet in sheets {
+      club.send(0, [club.flight_of(sheet)])
+      club.correct(0, club.flight_of(sheet))
+      club.fire(none)
+      club.compare_pending()
+    }
+  })
+}
