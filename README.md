@@ -22,7 +22,8 @@ fn main() {
 
     today = Date { year: 2027, month: 1, day: 7 }
     flown = Date { year: 2026, month: 10, day: 20 }
-    flight = Flight { reference: "A", entries: [Entry { date: flown, activity: "landing", count: 3 }] }
+    entry = Entry { date: flown, activity: "landing", count: 3 }
+    flight = Flight { reference: "A", entries: [entry] }
     for reference in tracker.log_flights(ann, [flight], today) {
       Console.print("Flight {reference} was sent again with other entries")
     }
