@@ -1,12 +1,13 @@
 # Notes
 
 ## Open questions
-None.
+1. **What should the first pilot keep of a flight that's moved?** The ticket only says that no entries are left. If the reference went too, a resend would log the flight for them again, so it would count for both pilots, against rule 11. So they keep it as a withdrawn flight, which is listed and outlasts a restart. Like any other, it can still be restored by a correction, or moved with no entries. Should those two be refused? A saved list would then have to mark the flights that were moved.
+2. **What if the second pilot already has that reference?** The ticket doesn't say. If their flight has entries, even the same ones, the move is refused, since one of the two flights would be lost. If it's withdrawn, the moved flight replaces it, so that a move can be undone.
 
 ## Rules that must always hold
 1. A privilege's lapse date comes from the qualifying entries alone, whatever order they arrived in.
-2. Logging never moves a lapse date earlier or takes it away, with references or without. Only a correction can.
-3. Every pending reminder is set for the present lapse date minus its lead, so a late entry or a correction moves it at once.
+2. Logging never moves a lapse date earlier or takes it away, with references or without. Only a correction can. In these notes, moving a flight counts as a correction for the pilot who had it, and not for the one who gets it.
+3. Every pending reminder is set for the present lapse date minus its lead, so a late entry, a correction or a moved flight moves it at once.
 4. Nobody is reminded about a privilege that's current beyond the reminder's lead.
 5. A reminder that's due isn't lost, and two notices in a row from it never name the same date. For a pilot with no corrections, it never fires twice for one lapse date.
 6. Every reminder belongs to a registered pilot and privilege, and removing either removes it.
@@ -17,9 +18,11 @@ None.
 11. A flight counts once, as last corrected, however often it's sent. Every lapse date is what it would be had the logbook been right from the start.
 12. A correction reports every lapse date that it changes, and touches no other flight or pilot.
 13. A reminder is pending exactly when there's a lapse date, and it differs from the one in the reminder's last delivered notice.
+14. A move happens whole or not at all. A refused one changes nothing.
+15. A move reports every lapse date that it changes, for both pilots, and changes nothing for anyone else.
 
 ## Other rules
-- A reminder stays registered after it fires. An entry or a correction that moves the lapse date sets it again, unless that's the date in its last notice. If its new day has already come, it fires at the next `fire_due`. That goes for a late entry that only lengthens currency in the past, too.
+- A reminder stays registered after it fires. An entry, a correction or a moved flight that changes the lapse date sets it again, unless that's the date in its last notice. If its new day has already come, it fires at the next `fire_due`. That goes for a late entry that only lengthens currency in the past, too.
 - `fired_for` counts as the date in the reminder's last notice. So the reminder does fire for an earlier date, even if that's only because part of the logbook is missing after a restart.
 - A notice whose date is earlier than the last delivered notice's also gives the date that it replaces. No other notice does.
 - A correction that takes a lapse date away sends no notice. Only its result tells the club.
@@ -27,11 +30,13 @@ None.
 - Reminders are independent, so if several for one privilege are overdue, they all fire. Those set for the same day fire in no promised order.
 - A landing on day D, with a window of 90 days, lapses on D + 90. A window of zero days is never met.
 - A window of calendar months runs to the end of the last month, not counting the entry's own: six months from any day in January lapse on 1 August.
-- An entry with no reference can't be corrected or withdrawn, and one that's logged twice counts twice.
+- An entry with no reference can't be corrected, withdrawn or moved, and one that's logged twice counts twice.
 - References belong to one pilot, and are matched by their exact spelling. Only an empty one is refused, so a space is a reference.
 - A resent flight changes nothing, and is reported if its entries differ from those held. Their order doesn't matter, but their number does: one entry of two landings differs from two entries of one.
 - A flight's entries are listed in the order that it was first logged or last corrected with. A correction doesn't change its place in the list.
-- A call with several faults is refused for the first of these: an unknown pilot, an empty reference, an entry in the future, an unknown flight.
+- A moved flight goes to the end of the second pilot's list, with its entries as they stand, even if it's withdrawn or replaces a withdrawn one. The first pilot's withdrawn flight stays in its place.
+- A move sends no notice itself, and doesn't check its entries' dates again.
+- A call with several faults is refused for the first of these: an unknown pilot, a move to the same pilot, an empty reference, an entry in the future, an unknown flight, a reference that's in use.
 - Activities are matched by their exact spelling. An entry that no privilege counts is kept, and counts toward privileges that are registered later.
 - Windows and leads are at most a century, and entries are dated in the years 101 to 9898, so that every computed date fits the calendar. Check outside input with `Days.of`, `Months.of`, `Count.of` and `EntryDate.of`, since a value that's out of range panics.
 - A privilege needs at least one requirement, and a requirement at least one activity. Building one with none panics.
