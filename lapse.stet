@@ -430,12 +430,19 @@ pub fn Tracker.correct_flight(
     fail :unknown_flight(flight.reference)
   }
 
-  before = @lapse_dates(pilot_key)
-  edit logbook = @pilots.at(pilot_key).logbook
+  @correct(pilot_key, flight)
+}
+
+// Makes a correction that has been checked, and returns the lapse dates that it changed.
+fn Tracker.correct(edit self, pilot: Id<Pilot>, flight: Flight) -> List<LapseChange> {
+  proved require @pilots.has(pilot) and @pilots.at(pilot).logbook.flights.has(flight.reference)
+
+  before = @lapse_dates(pilot)
+  edit logbook = @pilots.at(pilot).logbook
   logbook.correct(flight)
-  affected = @by_pilot.members_of(pilot_key)
+  affected = @by_pilot.members_of(pilot)
   move_reminders(edit @reminders, affected, @by_privilege, @privileges, logbook)
-  @changes(before, @lapse_dates(pilot_key))
+  @changes(before, @lapse_dates(pilot))
 }
 
 // Returns the pilot's lapse date for each privilege, in the order of `@privileges.values`.

@@ -1,7 +1,8 @@
 // What the tests share.
 
 import lapse {
-  Count, Entry, Flight, Notice, NotSent, PilotId, Privilege, PrivilegeId, Requirement, Tracker,
+  Count, Entry, Flight, LapseChange, Notice, NotSent, PilotId, Privilege, PrivilegeId, Requirement,
+  Tracker,
 }
 import time { Date }
 
@@ -45,6 +46,8 @@ pub fn flight_b(count: Count) -> Flight {
   Flight { reference: "B", entries: [landings("2027-01-02", count)] }
 }
 
+pub fn withdrawn(reference: Str) -> Flight { Flight { reference, entries: [] } }
+
 // A club whose pilots each have a reminder 14 days before their passenger currency lapses.
 pub data Airfield { tracker: Tracker, passengers: PrivilegeId }
 
@@ -67,6 +70,10 @@ pub fn Airfield.enroll(edit self, name: Str) -> PilotId {
 
 pub fn Airfield.send(edit self, pilot: PilotId, flights: [Flight]) -> List<Text> {
   @tracker.log_flights(pilot, flights, today)
+}
+
+pub fn Airfield.correct(edit self, pilot: PilotId, flight: Flight) -> List<LapseChange> {
+  @tracker.correct_flight(pilot, flight, today)
 }
 
 pub fn Airfield.lapse_date(self, pilot: PilotId) -> Date? {

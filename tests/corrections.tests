@@ -5,15 +5,10 @@ import runs
 import time { Date }
 import ./club {
   Airfield, Mail, Outbox, day, flight_a, flight_b, landings, mail, open_airfield, passengers, today,
+  withdrawn,
 }
 
 with Mail = Outbox {}
-
-fn withdrawn(reference: Str) -> Flight { Flight { reference, entries: [] } }
-
-fn Airfield.correct(edit self, pilot: PilotId, flight: Flight) -> List<LapseChange> {
-  @tracker.correct_flight(pilot, flight, today)
-}
 
 // What a correction returns if it changes the lapse date for passengers alone.
 fn Airfield.moved(self, before: Str, after: Str) -> List<LapseChange> {
