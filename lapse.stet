@@ -112,6 +112,9 @@ pub data Pending { reminder: ReminderId, pilot: PilotId, privilege: PrivilegeId,
 // What a correction did to the pilot's lapse date for one privilege.
 pub data LapseChange { privilege: PrivilegeId, before: Date?, after: Date? }
 
+// What moving a flight did to one of the two pilots' lapse dates.
+pub data PilotLapseChange { pilot: PilotId, privilege: PrivilegeId, before: Date?, after: Date? }
+
 // Why a call was refused. It has then changed nothing.
 pub type Refusal =
   | unknown_pilot
@@ -119,6 +122,8 @@ pub type Refusal =
   | entry_in_future(Date)
   | empty_reference
   | unknown_flight(Text)
+  | same_pilot
+  | reference_in_use(Text)
 
 Refusal is Shown {
   fn text(self) -> Text {
@@ -128,6 +133,10 @@ Refusal is Shown {
       :entry_in_future(date) => "an entry is dated {date}, which is in the future"
       :empty_reference => "a flight's reference is empty"
       :unknown_flight(reference) => "that pilot has no flight with the reference \"{reference}\""
+      :same_pilot => "a flight can't be moved from a pilot to the same pilot"
+      :reference_in_use(reference) => {
+        "the pilot who would get the flight already has one with the reference \"{reference}\""
+      }
     }
   }
 }
@@ -445,6 +454,48 @@ fn Tracker.correct(edit self, pilot: Id<Pilot>, flight: Flight) -> List<LapseCha
   @changes(before, @lapse_dates(pilot))
 }
 
+// Moves a flight to the end of another pilot's flights, and both pilots' reminders to match. The
+// first pilot keeps it as withdrawn, so that a resend can't make it count for both. It replaces a
+// withdrawn flight with that reference, so it can be moved back. Returns each lapse date that
+// changed for either pilot, whether or not it has a reminder.
+pub fn Tracker.move_flight(
+  edit self,
+  from: PilotId,
+  reference: Str,
+  to: PilotId,
+) -> List<PilotLapseChange> fails Refusal {
+  from_key = @find(@pilots, from) else fail :unknown_pilot
+  to_key = @find(@pilots, to) else fail :unknown_pilot
+  if from_key == to_key { fail :same_pilot }
+  if reference.is_empty() { fail :empty_reference }
+  entries = @pilots.at(from_key).logbook.flights.get(reference) else fail :unknown_flight(reference)
+  if @pilots.at(to_key).logbook.has_entries_in(reference) { fail :reference_in_use(reference) }
+
+  flight = Flight { reference, entries }
+  lost = @correct(from_key, Flight { reference, entries: [] })
+  gained = @receive(to_key, flight)
+  for_pilot(from, lost) + for_pilot(to, gained)
+}
+
+// Gives a pilot a flight that was another's, and returns the lapse dates that it changed.
+fn Tracker.receive(edit self, pilot: Id<Pilot>, flight: Flight) -> List<LapseChange> {
+  proved require @pilots.has(pilot)
+  proved require not @pilots.at(pilot).logbook.has_entries_in(flight.reference)
+
+  before = @lapse_dates(pilot)
+  edit logbook = @pilots.at(pilot).logbook
+  logbook.receive(flight)
+  affected = @by_pilot.members_of(pilot)
+  move_reminders(edit @reminders, affected, @by_privilege, @privileges, logbook)
+  @changes(before, @lapse_dates(pilot))
+}
+
+fn for_pilot(pilot: PilotId, changes: [LapseChange]) -> List<PilotLapseChange> {
+  changes.map(LapseChange { privilege, before, after } => {
+    PilotLapseChange { pilot, privilege, before, after }
+  })
+}
+
 // Returns the pilot's lapse date for each privilege, in the order of `@privileges.values`.
 fn Tracker.lapse_dates(self, pilot: Id<Pilot>) -> List<LapseDate?> {
   proved require @pilots.has(pilot)
@@ -479,7 +530,7 @@ fn Tracker.changes(self, before: [LapseDate?], after: [LapseDate?]) -> List<Laps
   changes
 }
 
-// Lists a pilot's flights as they stand, withdrawn ones included, in the order first logged.
+// Lists a pilot's flights as they stand, withdrawn ones included, in the order that they arrived.
 pub fn Tracker.flights(self, pilot: PilotId) -> List<Flight> fails Refusal {
   claim never panics
   claim succeeds == @has_pilot(pilot)

@@ -5,8 +5,8 @@ import ./currency { Entry, Flights, LapseDate, Privilege }
 // Entries under a reference that the club chooses. A flight with no entries is withdrawn.
 pub data Flight { reference: Text, entries: List<Entry> }
 
-// A withdrawn flight keeps its reference, so that a resend can't bring it back. None is ever
-// removed, so the map's order is the order in which they were first logged.
+// A withdrawn flight keeps its reference, so that a resend can't bring it back. The map's order
+// is the order in which they were first logged, or moved here from another logbook.
 pub type Logbook {
   pub readonly unreferenced: List<Entry> = [],
   pub readonly flights: Flights = Map(),
@@ -122,6 +122,18 @@ pub fn Logbook.correct(edit self, flight: Flight) {
 
   claim @has_corrected(old self, flight)
 
+  @flights[flight.reference] = flight.entries
+}
+
+pub fn Logbook.has_entries_in(self, reference: Str) -> Bool {
+  @flights.get(reference) is some(entries) and not entries.is_empty()
+}
+
+// Adds a flight at the end, and drops any withdrawn one that had its reference.
+pub fn Logbook.receive(edit self, flight: Flight) {
+  proved require not @has_entries_in(flight.reference)
+
+  @flights.retain((reference, _) => reference != flight.reference)
   @flights[flight.reference] = flight.entries
 }
 

@@ -44,6 +44,9 @@ test "a refusal says why" {
     == "an entry is dated 2027-01-07, which is in the future"
   expect "{Refusal.empty_reference}" == "a flight's reference is empty"
   expect "{Refusal.unknown_flight("a")}" == `that pilot has no flight with the reference "a"`
+  expect "{Refusal.same_pilot}" == "a flight can't be moved from a pilot to the same pilot"
+  expect "{Refusal.reference_in_use("a")}"
+    == `the pilot who would get the flight already has one with the reference "a"`
 }
 
 test "an entry counts each time that it's logged, but only if it's spelled exactly" {

@@ -1,0 +1,193 @@
+// Moving a flight to another pilot.
+
+import lapse { Entry, Flight, PilotId, PilotLapseChange, Privilege, Requirement }
+import runs
+import time { Date }
+import ./club {
+  Airfield, Mail, Outbox, day, flight_a, flight_b, landings, open_airfield, today, withdrawn,
+}
+
+with Mail = Outbox {}
+
+fn flight_c() -> Flight {
+  Flight { reference: "C", entries: [landings("2026-11-01", 3)] }
+}
+
+// Ann has flights A and B, Bo has C, and Cy has none.
+fn three_pilots() -> (Airfield, PilotId, PilotId, PilotId) {
+  var (club, ann) = open_airfield()
+  bo = club.enroll("Bo")
+  cy = club.enroll("Cy")
+  expect club.send(ann, [flight_b(3)]) == [] and club.send(bo, [flight_c()]) == []
+  expect club.lapse_date(ann) == day("2027-04-02") and club.lapse_date(bo) == day("2027-01-30")
+  (club, ann, bo, cy)
+}
+
+// Returns the changes in no order, and checks that none is repeated.
+fn Airfield.move_b(edit self, from: PilotId, to: PilotId) -> Set<PilotLapseChange> {
+  changes = @tracker.move_flight(from, "B", to)
+  expect Set.of(changes).size == changes.size
+  Set.of(changes)
+}
+
+// A change to a pilot's lapse date for passengers.
+fn Airfield.change(self, pilot: PilotId, before: Str?, after: Str?) -> PilotLapseChange {
+  PilotLapseChange { pilot, privilege: @passengers, before: before.map(day), after: after.map(day) }
+}
+
+// Returns the notices that one firing sends.
+fn Airfield.fire(edit self, date: Str) -> List<(PilotId, Date, Int, Date?)> {
+  Mail.sent = []
+  @tracker.fire_due(day(date))
+  Mail.sent.map(notice => (notice.pilot, notice.lapse_date, notice.days_left, notice.replaces))
+}
+
+test "a move reports both pilots' lapse dates, and their reminders follow" {
+  runs.keeping(() => {
+    var (club, ann, bo, _) = three_pilots()
+    lost = club.change(ann, "2027-04-02", "2027-01-18")
+    gained = club.change(bo, "2027-01-30", "2027-04-02")
+    expect club.move_b(ann, bo) == Set.of([lost, gained]) and Mail.sent == []
+    expect club.tracker.flights(bo) == [flight_c(), flight_b(3)]
+    expect club.set_for(bo) == [day("2027-03-19")]
+    expect club.fire("2027-01-07") == [(ann, day("2027-01-18"), 11, none)]
+  })
+}
+
+test "a flight is moved as last corrected, and counts together with later ones" {
+  runs.keeping(() => {
+    var (club, ann, bo, _) = three_pilots()
+    _ = club.correct(ann, flight_b(2))
+    expect club.move_b(ann, bo).is_empty()
+    expect club.lapse_date(ann) == day("2027-01-18") and club.lapse_date(bo) == day("2027-01-30")
+    expect club.send(bo, [Flight { reference: "D", entries: [landings("2027-01-05", 1)] }]) == []
+    expect club.lapse_date(bo) == day("2027-04-02")
+  })
+}
+
+test "after a move, only the first pilot's notice replaces a date" {
+  runs.keeping(() => {
+    var (club, ann, bo, _) = three_pilots()
+    expect club.fire("2027-03-19")
+      == [(bo, day("2027-01-30"), -48, none), (ann, day("2027-04-02"), 14, none)]
+    _ = club.move_b(ann, bo)
+    expect club.fire("2027-03-20")
+      == [(ann, day("2027-01-18"), -61, day("2027-04-02")), (bo, day("2027-04-02"), 13, none)]
+  })
+}
+
+test "a move reports privileges with no reminder, and leaves other pilots alone" {
+  at_night = Requirement { activities: ["night landing"], count: 3, window: :days(90) }
+  by_night = Entry { ..landings("2027-01-02", 3), activity: "night landing" }
+  runs.keeping(() => {
+    var (club, ann, bo, cy) = three_pilots()
+    night = club.tracker.add_privilege(Privilege { name: "night", requirements: [at_night] })
+    _ = club.correct(ann, Flight { reference: "B", entries: [by_night] })
+    expect club.move_b(ann, cy) == Set.of([
+      club.change(ann, "2027-04-02", "2027-01-18"),
+      PilotLapseChange { pilot: ann, privilege: night, before: day("2027-04-02"), after: none },
+      club.change(cy, none, "2027-04-02"),
+      PilotLapseChange { pilot: cy, privilege: night, before: none, after: day("2027-04-02") },
+    ])
+
+    expect club.lapse_date(bo) == day("2027-01-30")
+  })
+}
+
+test "a withdrawn flight arrives withdrawn, and its new pilot can restore it" {
+  runs.keeping(() => {
+    var (club, ann, bo, _) = three_pilots()
+    _ = club.correct(ann, withdrawn("B"))
+    expect club.move_b(ann, bo).is_empty()
+    expect club.tracker.flights(bo) == [flight_c(), withdrawn("B")]
+    _ = club.correct(bo, flight_b(3))
+    expect club.lapse_date(bo) == day("2027-04-02") and club.lapse_date(ann) == day("2027-01-18")
+  })
+}
+
+test "a flight can be moved again" {
+  runs.keeping(() => {
+    var (club, ann, bo, cy) = three_pilots()
+    _ = club.move_b(ann, bo)
+    lost = club.change(bo, "2027-04-02", "2027-01-30")
+    gained = club.change(cy, none, "2027-04-02")
+    expect club.move_b(bo, cy) == Set.of([lost, gained])
+    expect club.set_for(bo) == [day("2027-01-16")] and club.set_for(cy) == [day("2027-03-19")]
+  })
+}
+
+test "a move that's refused changes nothing" {
+  runs.keeping(() => {
+    var (club, ann, bo, cy) = three_pilots()
+    pending = club.tracker.pending()
+    expect club.tracker.remove_pilot(cy)
+    expect club.move_b(ann, cy) fails :unknown_pilot
+    expect club.move_b(cy, ann) fails :unknown_pilot
+    expect club.move_b(cy, cy) fails :unknown_pilot
+    expect club.move_b(ann, ann) fails :same_pilot
+    expect club.tracker.move_flight(ann, "", ann) fails :same_pilot
+    expect club.tracker.move_flight(ann, "", bo) fails :empty_reference
+    expect club.tracker.move_flight(ann, "b", bo) fails :unknown_flight("b")
+    expect club.move_b(bo, ann) fails :unknown_flight("B")
+
+    expect club.tracker.flights(ann) == [flight_a(), flight_b(3)]
+    expect club.tracker.flights(bo) == [flight_c()]
+    expect club.lapse_date(ann) == day("2027-04-02") and club.tracker.pending() == pending
+  })
+}
+
+test "a move never overwrites a flight that has entries" {
+  runs.keeping(() => {
+    var (club, ann, bo, _) = three_pilots()
+    anns = each(flight_b(3), withdrawn("B"))
+    bos = each(flight_b(3), flight_b(1))
+    _ = club.correct(ann, anns)
+    expect club.send(bo, [bos]) == []
+    expect club.move_b(ann, bo) fails :reference_in_use("B")
+    expect club.tracker.flights(ann) == [flight_a(), anns]
+    expect club.tracker.flights(bo) == [flight_c(), bos]
+  })
+}
+
+test "a resend doesn't give a flight back to its first pilot, even after a restart" {
+  runs.keeping(() => {
+    var (club, ann, bo, _) = three_pilots()
+    _ = club.move_b(ann, bo)
+    expect club.send(ann, [flight_b(3)]) == ["B"] and club.send(bo, [flight_b(3)]) == []
+    expect club.lapse_date(ann) == day("2027-01-18")
+    saved = club.tracker.flights(ann)
+    expect saved == [flight_a(), withdrawn("B")]
+
+    var (restarted, new_ann) = open_airfield()
+    expect restarted.send(new_ann, saved) == []
+    expect restarted.send(new_ann, [flight_b(3)]) == ["B"]
+    expect restarted.lapse_date(new_ann) == day("2027-01-18")
+  })
+}
+
+test "a flight that's moved back goes to the end, and the rest keep their order" {
+  later = ["D", "E"].map(reference => Flight { ..flight_a(), reference })
+  runs.keeping(() => {
+    var (club, ann, bo, _) = three_pilots()
+    expect club.send(ann, later) == []
+    _ = club.move_b(ann, bo)
+    expect club.tracker.flights(ann) == [flight_a(), withdrawn("B")] + later
+
+    lost = club.change(bo, "2027-04-02", "2027-01-30")
+    gained = club.change(ann, "2027-01-18", "2027-04-02")
+    expect club.move_b(bo, ann) == Set.of([lost, gained])
+    expect club.tracker.flights(ann) == [flight_a()] + later + [flight_b(3)]
+    expect club.tracker.flights(bo) == [flight_c(), withdrawn("B")]
+  })
+}
+
+test "entries with no reference stay where they are" {
+  runs.keeping(() => {
+    var (club, ann, _, cy) = three_pilots()
+    club.tracker.log(ann, [landings("2026-12-01", 3)], today)
+    _ = club.move_b(ann, cy)
+    expect club.lapse_date(ann) == day("2027-03-01")
+    _ = club.correct(cy, withdrawn("B"))
+    expect club.lapse_date(cy) is none and club.set_for(cy) == []
+  })
+}
