@@ -1,5 +1,5 @@
-// A pilot with 100,000 flights, which are logged, resent, disputed and corrected. It wouldn't end
-// in time if any of those were quadratic.
+// A pilot with 100,000 flights, which are logged, resent, disputed, corrected and moved. It
+// wouldn't end in time if any of those were quadratic.
 
 import lapse { Entry, Flight, LapseChange, Privilege, Requirement, Tracker }
 import runs
@@ -60,6 +60,16 @@ fn run() {
     "resends of a long flight",
     tracker.log_flights(ann, short_resends, today) == [long.reference],
   )
+
+  bo = tracker.add_pilot("Bo")
+  _ = tracker.log_flights(bo, flights[1..], today)
+  for (from, to) in [(ann, bo), (bo, ann)] {
+    changes = tracker.move_flight(from, long.reference, to)
+    lost = changes.filter(change => change.pilot == from).map(change => change.after)
+    gained = changes.filter(change => change.pilot == to).map(change => change.after)
+    check("a move", lost == [on_day(80)] and gained == [on_day(90)])
+    check("the flights after a move", tracker.flights(to) == flights[1..] + [long])
+  }
 }
 
 fn main() { runs.keeping(() => run()) }

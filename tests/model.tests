@@ -1,8 +1,8 @@
 // Compares a Tracker with a plain model, which counts entries day by day and stores no lapse date.
 
 import lapse {
-  Entry, Flight, LapseChange, PilotId, Privilege, PrivilegeId, ReminderId, Requirement, Tracker,
-  Window,
+  Entry, Flight, LapseChange, PilotId, PilotLapseChange, Privilege, PrivilegeId, ReminderId,
+  Requirement, Tracker, Window,
 }
 import runs
 import time { Date }
@@ -24,6 +24,7 @@ type Step =
   | send(Slot, Sheet, Sheet)
   | resend(Slot)  // All of the pilot's flights are sent as they stand, but backward.
   | correct(Slot, Sheet)
+  | move(Slot, Few, Slot)
   | remind(Slot, Slot, Span)
   | forget(Span)
   | replace_pilot(Slot)
@@ -160,6 +161,7 @@ fn Club.take_step(edit self, step: Step) {
       @send(pilot, flights.map(flight => Flight { ..flight, entries: flight.entries.reversed() }))
     }
     :correct(pilot, sheet) => @correct(pilot, @flight_of(sheet))
+    :move(from, reference, to) => @move(from, "{reference}", to)
     :remind(pilot, privilege, lead) => {
       id = @tracker.add_reminder(@pilot_ids[pilot], @privilege_ids[privilege], lead, mail)
       @reminders.push(ModelReminder { id, pilot, privilege, lead })
@@ -223,6 +225,50 @@ fn Club.correct(edit self, pilot: Slot, flight: Flight) {
   expect Set.of(changes) == Set.of(expected) and changes.size == expected.size
 }
 
+fn Club.move(edit self, from: Slot, reference: Str, to: Slot) {
+  (from_id, to_id) = (@pilot_ids[from], @pilot_ids[to])
+  if from == to {
+    expect @tracker.move_flight(from_id, reference, to_id) fails :same_pilot
+    return
+  }
+
+  at = @pilots[from].find(reference) else {
+    expect @tracker.move_flight(from_id, reference, to_id) fails :unknown_flight(_)
+    return
+  }
+
+  if @pilots[to].find(reference) is some(taken) {
+    if @pilots[to].flights[taken].entries.size > 0 {
+      expect @tracker.move_flight(from_id, reference, to_id) fails :reference_in_use(_)
+      return
+    }
+
+    _ = @pilots[to].flights.remove(taken)
+  }
+
+  before = @lapse_dates()
+  @pilots[to].flights.push(@pilots[from].flights[at])
+  @pilots[from].flights[at].entries.clear()
+  @pilots[from].was_corrected = true
+  after = @lapse_dates()
+  var expected = Set<PilotLapseChange>()
+  for pilot in 0..2 {
+    for privilege in 0..2 {
+      change = PilotLapseChange {
+        pilot: @pilot_ids[pilot],
+        privilege: @privilege_ids[privilege],
+        before: before[pilot][privilege],
+        after: after[pilot][privilege],
+      }
+
+      if change.before != change.after { expected.add(change) }
+    }
+  }
+
+  changes = @tracker.move_flight(from_id, reference, to_id)
+  expect Set.of(changes) == expected and changes.size == expected.size
+}
+
 // Rebuilds the tracker as README.md says to. The model remembers every notice, not just the last.
 fn Club.restart(edit self) {
   saved = @pilot_ids.map(pilot => @tracker.flights(pilot))
@@ -252,6 +298,8 @@ fn Club.try_stale_ids(edit self) {
       Flight { reference: "1", entries: [] },
       @today,
     ) fails :unknown_pilot
+    expect @tracker.move_flight(pilot, "1", @pilot_ids[0]) fails :unknown_pilot
+    expect @tracker.move_flight(@pilot_ids[0], "1", pilot) fails :unknown_pilot
     expect @tracker.flights(pilot) fails :unknown_pilot
     expect not @tracker.remove_pilot(pilot)
   }
@@ -304,7 +352,7 @@ fn Club.compare_pending(self) {
     lapse_date = lapse_dates[reminder.pilot][reminder.privilege]
     expect @tracker.lapse_date(pilot, privilege) == lapse_date
     if lapse_date is some(date) and reminder.told.last() != date {
-      // Only a correction can bring back a date that was ever told.
+      // Only a correction, or a move away, can bring back a date that was ever told.
       expect @pilots[reminder.pilot].was_corrected or not reminder.told.has(date)
       fires_on = shift(date, -reminder.lead)
       expected.add(lapse.Pending { reminder: reminder.id, pilot, privilege, fires_on })
@@ -316,6 +364,10 @@ fn Club.compare_pending(self) {
   expect pending.map(each => each.fires_on).is_sorted()
 }
 
+fn Club.compare_flights(self) {
+  for slot, pilot in @pilots { expect @tracker.flights(@pilot_ids[slot]) == pilot.flights }
+}
+
 test "a tracker agrees with the model" (one: Need, other: Need, lead: Span, steps: List<Step>) {
   runs.keeping(() => {
     var club = Club.new(one, other, lead)
@@ -323,9 +375,7 @@ test "a tracker agrees with the model" (one: Need, other: Need, lead: Span, step
       club.take_step(step)
       club.try_stale_ids()
       club.compare_pending()
-      for slot, pilot in club.pilots {
-        expect club.tracker.flights(club.pilot_ids[slot]) == pilot.flights
-      }
+      club.compare_flights()
     }
 
     club.fire(none)
@@ -341,6 +391,24 @@ test "it agrees when each correction is followed by a firing" (need: Need, sheet
       club.correct(0, club.flight_of(sheet))
       club.fire(none)
       club.compare_pending()
+    }
+  })
+}
+
+// Most of the moves in the first test are refused, since the flight isn't there.
+test "it agrees when each flight that's sent is then moved" (
+  need: Need,
+  sent: List<(Slot, Sheet)>,
+) {
+  runs.keeping(() => {
+    var club = Club.new(need, need, 40)
+    for (pilot, sheet) in sent {
+      flight = club.flight_of(sheet)
+      club.send(pilot, [flight])
+      club.move(pilot, flight.reference, 1 - pilot)
+      club.compare_pending()
+      club.compare_flights()
+      club.fire(none)
     }
   })
 }
