@@ -163,8 +163,9 @@ pub unique type Tracker {
     }
   }
 
-  // Only a correction moves a lapse date earlier or takes it away, with a reminder or without.
-  claim every pub method except [correct_flight] {
+  // Only a correction moves a lapse date earlier or takes it away, with a reminder or without. A
+  // move is one for its first pilot, and `move_flight` claims this for all the others.
+  claim every pub method except [correct_flight, move_flight] {
     every key: Id<Pilot> {
       if (old @pilots).get(key) is some(was) and @pilots.get(key) is some(now) {
         every privilege: Privilege {
@@ -196,7 +197,8 @@ pub unique type Tracker {
 
   // Without a correction, no series of calls sends a reminder twice for one lapse date. It only
   // fires for a date that it isn't done with, sending makes it done with that date, and no other
-  // method undoes that. A correction leaves other pilots' reminders alone.
+  // method undoes that. A correction leaves other pilots' reminders alone, and `move_flight` only
+  // undoes it for its first pilot.
   claim every pub method {
     before Reminder.fire(reminder, notice) { not reminder.is_done_with(notice.lapse_date) }
   }
@@ -207,7 +209,7 @@ pub unique type Tracker {
     }
   }
 
-  claim every pub method except [correct_flight] {
+  claim every pub method except [correct_flight, move_flight] {
     every key: Id<Reminder> {
       if (old @reminders).has(key) and @reminders.has(key) {
         every date: Date {
@@ -244,15 +246,17 @@ spec fn Tracker.keeps_reminder(self, was: Tracker, key: Id<Reminder>) -> Bool {
     and @by_privilege.owner_of(key) == was.by_privilege.owner_of(key)
 }
 
-// True if nothing differs from `was` but one pilot's logbook, and their reminders' lapse dates.
-spec fn Tracker.changed_only_logbook(self, was: Tracker, pilot: Id<Pilot>) -> Bool {
+// True if nothing differs from `was` but these pilots' logbooks, and their reminders' lapse dates.
+spec fn Tracker.changed_only_logbooks(self, was: Tracker, pilots: [Id<Pilot>]) -> Bool {
   identical(self, Tracker { ..was, pilots: @pilots, reminders: @reminders })
-    and @pilots.has(pilot)
-    and was.pilots.has(pilot)
-    and @pilots.at(pilot).name == was.pilots.at(pilot).name
-    and (every other: Id<Pilot> { other == pilot or @keeps_pilot(was, other) })
+    and (every pilot in pilots {
+      @pilots.has(pilot)
+        and was.pilots.has(pilot)
+        and @pilots.at(pilot).name == was.pilots.at(pilot).name
+    })
+    and (every other: Id<Pilot> { pilots.has(other) or @keeps_pilot(was, other) })
     and every key: Id<Reminder> {
-      if was.by_pilot.owner_of(key) == pilot {
+      if was.by_pilot.owner_of(key) is some(owner) and pilots.has(owner) {
         now = @reminders.at(key)
         identical(now, Reminder { ..was.reminders.at(key), lapse_date: now.lapse_date })
       } else {
@@ -312,7 +316,7 @@ pub fn Tracker.log(edit self, pilot: PilotId, entries: [Entry], today: Date) fai
   claim if succeeds {
     was = (old @pilots).at(pilot.key).logbook
     now = @pilots.at(pilot.key).logbook
-    @changed_only_logbook(old self, pilot.key)
+    @changed_only_logbooks(old self, [pilot.key])
       and now.unreferenced == was.unreferenced + entries
       and identical(now.flights, was.flights)
   }
@@ -362,7 +366,7 @@ pub fn Tracker.log_flights(edit self, pilot: PilotId, flights: [Flight], today: 
   claim if fails { identical(self, old self) }
   claim if succeeds {
     logbook = @pilots.at(pilot.key).logbook
-    @changed_only_logbook(old self, pilot.key)
+    @changed_only_logbooks(old self, [pilot.key])
       and logbook.has_added((old @pilots).at(pilot.key).logbook, flights)
       and result.all_distinct(reference => reference)
       and every reference: Text {
@@ -412,7 +416,7 @@ pub fn Tracker.correct_flight(
 
   claim if fails { identical(self, old self) }
   claim if succeeds {
-    @changed_only_logbook(old self, pilot.key)
+    @changed_only_logbooks(old self, [pilot.key])
       and @pilots.at(pilot.key).logbook.has_corrected((old @pilots).at(pilot.key).logbook, flight)
   }
 
@@ -446,12 +450,20 @@ pub fn Tracker.correct_flight(
 fn Tracker.correct(edit self, pilot: Id<Pilot>, flight: Flight) -> List<LapseChange> {
   proved require @pilots.has(pilot) and @pilots.at(pilot).logbook.flights.has(flight.reference)
 
+  claim @changed_only_logbooks(old self, [pilot])
+  claim @pilots.at(pilot).logbook.has_corrected((old @pilots).at(pilot).logbook, flight)
+  claim @reports(result, (old @pilots).at(pilot).logbook, @pilots.at(pilot).logbook)
+
   before = @lapse_dates(pilot)
   edit logbook = @pilots.at(pilot).logbook
   logbook.correct(flight)
   affected = @by_pilot.members_of(pilot)
   move_reminders(edit @reminders, affected, @by_privilege, @privileges, logbook)
   @changes(before, @lapse_dates(pilot))
+}
+
+spec fn Tracker.lapse_of(self, pilot: Id<Pilot>, privilege: Id<Privilege>) -> LapseDate? {
+  (try @pilots.get(pilot)).logbook.lapse_date(try @privileges.get(privilege))
 }
 
 // Moves a flight to the end of another pilot's flights, and both pilots' reminders to match. The
@@ -464,6 +476,77 @@ pub fn Tracker.move_flight(
   reference: Str,
   to: PilotId,
 ) -> List<PilotLapseChange> fails Refusal {
+  claim never panics
+  claim Reminder.fire never called
+  claim succeeds
+    == ((old self).has_pilot(from)
+      and (old self).has_pilot(to)
+      and from != to
+      and reference.size > 0
+      and (old @pilots).at(from.key).logbook.flights.has(reference)
+      and if (old @pilots).at(to.key).logbook.flights.get(reference) is some(held) {
+        held.size == 0
+      })
+
+  claim if fails { identical(self, old self) }
+  claim if succeeds {
+    first = (old @pilots).at(from.key).logbook
+    second = (old @pilots).at(to.key).logbook
+    moved = Flight { reference, entries: first.flights[reference] }
+    @changed_only_logbooks(old self, [from.key, to.key])
+      and @pilots.at(from.key).logbook.has_corrected(first, Flight { reference, entries: [] })
+      and @pilots.at(to.key).logbook.has_received(second, moved)
+  }
+
+  // Every lapse date that it changes is reported, once and truly, and nothing else is.
+  claim if succeeds {
+    result.all_distinct(change => (change.pilot, change.privilege)) and every change in result {
+      @has_pilot(change.pilot)
+        and @has_privilege(change.privilege)
+        and change.before == (old self).lapse_of(change.pilot.key, change.privilege.key)
+        and change.after == @lapse_of(change.pilot.key, change.privilege.key)
+        and change.before != change.after
+    }
+  }
+
+  claim if succeeds {
+    every pilot: Id<Pilot> {
+      every privilege: Id<Privilege> {
+        if (old self).lapse_of(pilot, privilege) != @lapse_of(pilot, privilege) {
+          any change in result {
+            change.pilot.key == pilot and change.privilege.key == privilege
+          }
+        }
+      }
+    }
+  }
+
+  // Nobody but the first pilot loses currency, or can be told of a lapse date again.
+  claim every key: Id<Pilot> {
+    if key != from.key and (old @pilots).get(key) is some(was) and @pilots.get(key) is some(now) {
+      every privilege: Privilege {
+        currency.is_no_earlier(now.logbook.lapse_date(privilege), was.logbook.lapse_date(privilege))
+      }
+    }
+  }
+
+  claim every key: Id<Reminder> {
+    if (old @reminders).has(key) and @reminders.has(key) and @by_pilot.owner_of(key) != from.key {
+      every date: Date {
+        if (old @reminders).at(key).is_done_with(date) { @reminders.at(key).is_done_with(date) }
+      }
+    }
+  }
+
+  // No entry is lost, or comes to count twice.
+  claim if succeeds {
+    every entry: Entry {
+      @pilots.at(from.key).logbook.copies_of(entry) + @pilots.at(to.key).logbook.copies_of(entry)
+        == (old @pilots).at(from.key).logbook.copies_of(entry)
+          + (old @pilots).at(to.key).logbook.copies_of(entry)
+    }
+  }
+
   from_key = @find(@pilots, from) else fail :unknown_pilot
   to_key = @find(@pilots, to) else fail :unknown_pilot
   if from_key == to_key { fail :same_pilot }
@@ -482,6 +565,10 @@ fn Tracker.receive(edit self, pilot: Id<Pilot>, flight: Flight) -> List<LapseCha
   proved require @pilots.has(pilot)
   proved require not @pilots.at(pilot).logbook.has_entries_in(flight.reference)
 
+  claim @changed_only_logbooks(old self, [pilot])
+  claim @pilots.at(pilot).logbook.has_received((old @pilots).at(pilot).logbook, flight)
+  claim @reports(result, (old @pilots).at(pilot).logbook, @pilots.at(pilot).logbook)
+
   before = @lapse_dates(pilot)
   edit logbook = @pilots.at(pilot).logbook
   logbook.receive(flight)
@@ -496,15 +583,28 @@ fn for_pilot(pilot: PilotId, changes: [LapseChange]) -> List<PilotLapseChange> {
   })
 }
 
+spec fn Tracker.are_dates_of(self, dates: [LapseDate?], logbook: Logbook) -> Bool {
+  dates.size == @privileges.size()
+    and every at, privilege in @privileges.values { dates[at] == logbook.lapse_date(privilege) }
+}
+
 // Returns the pilot's lapse date for each privilege, in the order of `@privileges.values`.
 fn Tracker.lapse_dates(self, pilot: Id<Pilot>) -> List<LapseDate?> {
   proved require @pilots.has(pilot)
+
+  claim @are_dates_of(result, @pilots.at(pilot).logbook)
 
   @privileges.values.map(privilege => @pilots.at(pilot).logbook.lapse_date(privilege))
 }
 
 fn Tracker.changes(self, before: [LapseDate?], after: [LapseDate?]) -> List<LapseChange> {
   proved require before.size == @privileges.size() and after.size == @privileges.size()
+
+  claim every was: Logbook {
+    every now: Logbook {
+      if @are_dates_of(before, was) and @are_dates_of(after, now) { @reports(result, was, now) }
+    }
+  }
 
   var changes = List<LapseChange>()
   ids = @privileges.ids()

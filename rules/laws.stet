@@ -22,12 +22,26 @@ pub proof fn entries_only_extend(privilege: Privilege, logbook: Logbook, longer:
 
   claim is_no_earlier(longer.lapse_date(privilege), logbook.lapse_date(privilege))
 
+  tidied_entries_only_extend(privilege, logbook, logbook, longer)
+}
+
+// That still holds if the logbook is first tidied in a way that keeps its entries.
+pub proof fn tidied_entries_only_extend(
+  privilege: Privilege,
+  logbook: Logbook,
+  tidied: Logbook,
+  longer: Logbook,
+) {
+  require identical(tidied.entries(), logbook.entries()), tidied.is_start_of(longer)
+
+  claim is_no_earlier(longer.lapse_date(privilege), logbook.lapse_date(privilege))
+
   prove every day: Date {
     every requirement in privilege.requirements {
       requirement.total_on(logbook.entries(), day) <= requirement.total_on(longer.entries(), day)
     }
   } by {
-    totals_only_grow(requirement, logbook, longer, day)
+    totals_only_grow(requirement, tidied, longer, day)
   }
 
   lapses_no_earlier(privilege, logbook, longer)

@@ -17,6 +17,11 @@ pub fn Logbook.new() -> Logbook { Logbook {} }
 // Everything that counts toward a privilege.
 pub spec fn Logbook.entries(self) -> [Entry] { currency.all_entries(@unreferenced, @flights) }
 
+pub spec fn Logbook.copies_of(self, entry: Entry) -> Int {
+  @unreferenced.count(each => each == entry)
+    + @flights.values().sum(entries => entries.count(each => each == entry))
+}
+
 // True if `longer` has all that this one does, in the same places, and perhaps more after it.
 pub spec fn Logbook.is_start_of(self, longer: Logbook) -> Bool {
   @unreferenced.is_prefix_of(longer.unreferenced)
@@ -129,12 +134,60 @@ pub fn Logbook.has_entries_in(self, reference: Str) -> Bool {
   @flights.get(reference) is some(entries) and not entries.is_empty()
 }
 
+// True if this is `was`, with the flight at the end and no other by its reference.
+pub spec fn Logbook.has_received(self, was: Logbook, flight: Flight) -> Bool {
+  @unreferenced == was.unreferenced
+    and @flights.keys()
+      == was.flights.keys().filter(other => other != flight.reference) + [flight.reference]
+    and @flights.get(flight.reference) == flight.entries
+    and every other: Text {
+      other == flight.reference or @flights.get(other) == was.flights.get(other)
+    }
+}
+
 // Adds a flight at the end, and drops any withdrawn one that had its reference.
 pub fn Logbook.receive(edit self, flight: Flight) {
   proved require not @has_entries_in(flight.reference)
 
+  claim @has_received(old self, flight)
+  claim every privilege: Privilege {
+    currency.is_no_earlier(@lapse_date(privilege), (old self).lapse_date(privilege))
+  }
+
   @flights.retain((reference, _) => reference != flight.reference)
+  spec kept = self
+  proof dropping_withdrawn(old self, kept, flight.reference)
   @flights[flight.reference] = flight.entries
+
+  prove every privilege: Privilege {
+    currency.is_no_earlier(@lapse_date(privilege), (old self).lapse_date(privilege))
+  } by {
+    currency.tidied_entries_only_extend(privilege, old self, kept, self)
+  }
+}
+
+// Dropping a withdrawn flight leaves every entry, and the other references in their order.
+proof fn dropping_withdrawn(was: Logbook, now: Logbook, reference: Text) {
+  spec all = was.flights.entry_list()
+  spec kept = now.flights.entry_list()
+
+  require not was.has_entries_in(reference), identical(now.unreferenced, was.unreferenced)
+  require identical(kept, all.filter(each => each.key != reference))
+
+  claim identical(now.entries(), was.entries())
+  claim now.flights.keys() == was.flights.keys().filter(other => other != reference)
+
+  filter_flat_map(all, each => each.key != reference, each => each.value)
+  flat_map_same(all, each => each.value, was.flights.values(), entries => entries)
+  flat_map_same(kept, each => each.value, now.flights.values(), entries => entries)
+  keys_of_filter(all, reference)
+  prove was.flights.keys() == all.map(each => each.key)
+  prove now.flights.keys() == kept.map(each => each.key)
+}
+
+proof fn keys_of_filter(all: [MapEntry<Text, List<Entry>>], reference: Text) {
+  claim all.filter(each => each.key != reference).map(each => each.key)
+    == all.map(each => each.key).filter(other => other != reference)
 }
 
 // Logging a logbook's list of flights to one that has none restores them, and disputes none.

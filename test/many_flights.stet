@@ -63,12 +63,13 @@ fn run() {
 
   bo = tracker.add_pilot("Bo")
   _ = tracker.log_flights(bo, flights[1..], today)
+  listed = flights[1..] + [long]
   for (from, to) in [(ann, bo), (bo, ann)] {
     changes = tracker.move_flight(from, long.reference, to)
     lost = changes.filter(change => change.pilot == from).map(change => change.after)
     gained = changes.filter(change => change.pilot == to).map(change => change.after)
     check("a move", lost == [on_day(80)] and gained == [on_day(90)])
-    check("the flights after a move", tracker.flights(to) == flights[1..] + [long])
+    check("the flights after a move", tracker.flights(to) == listed)
   }
 }
 
