@@ -181,8 +181,6 @@ proof fn dropping_withdrawn(was: Logbook, now: Logbook, reference: Text) {
   flat_map_same(all, each => each.value, was.flights.values(), entries => entries)
   flat_map_same(kept, each => each.value, now.flights.values(), entries => entries)
   keys_of_filter(all, reference)
-  prove was.flights.keys() == all.map(each => each.key)
-  prove now.flights.keys() == kept.map(each => each.key)
 }
 
 proof fn keys_of_filter(all: [MapEntry<Text, List<Entry>>], reference: Text) {
