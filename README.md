@@ -1,6 +1,6 @@
 # lapse
 
-A Stet package of reminders that fire before a pilot's privilege lapses. You register pilots, privileges and reminders, and log flights as they arrive, however late. A flight that's sent twice counts once, and a wrong one can be corrected. Each change recomputes the pilot's lapse dates from the whole logbook, and moves their reminders to match.
+A Stet package of reminders that fire before a pilot's privilege lapses. You register pilots, privileges and reminders, and log flights as they arrive, however late. A flight that's sent twice counts once, and a wrong one can be corrected, or moved to the pilot who flew it. Each change recomputes the pilot's lapse dates from the whole logbook, and moves their reminders to match.
 
 Add it to your project with `stet add PATH/TO/lapse club/lapse`, and write `may use Random` under its entry in package.stet. Then:
 
@@ -41,8 +41,9 @@ fn main() {
 | `add_reminder(pilot, privilege, lead, notify)` | Has `notify` called `lead` days before the lapse, unless its last notice named that date. |
 | `log_flights(pilot, flights, today)` | Adds the flights whose references are new to that pilot. Returns the references that were sent with entries other than those held, for someone to look into. |
 | `correct_flight(pilot, flight, today)` | Replaces all the entries of the flight with that reference. Returns a `LapseChange { privilege, before, after }` for each privilege whose lapse date changed. |
-| `flights(pilot)` | Lists the flights as they stand, withdrawn ones included, in the order first logged. |
-| `log(pilot, entries, today)` | Adds entries with no reference, in any order. They count each time that they're logged, and can't be corrected. |
+| `move_flight(from, reference, to)` | Moves a flight to the end of another pilot's flights. Returns a `PilotLapseChange { pilot, privilege, before, after }` for each lapse date that changed for either. |
+| `flights(pilot)` | Lists the flights as they stand, withdrawn ones included, in the order that they were first logged or moved there. |
+| `log(pilot, entries, today)` | Adds entries with no reference, in any order. They count each time that they're logged, and can't be corrected or moved. |
 | `fire_due(today)` | Calls the actions that are due or overdue, earliest first. |
 | `lapse_date(pilot, privilege)` | Returns the day after the last one on which the pilot is current, or none if they never were. |
 | `pending()` | Lists the reminders that are set, with their dates. |
@@ -51,9 +52,10 @@ fn main() {
 - **Privileges.** A pilot is current on a day when all of a privilege's requirements are met on that day. Each is a count of activities within `:days(n)` or `:calendar_months(n)`. An entry counts from its own date until its window ends, whenever it was logged.
 - **Flights.** A flight is a reference that you choose, and its entries. One with no entries is withdrawn, and a later correction can restore it. A resend changes nothing, so it never undoes a correction. A call is refused whole if a reference is empty or an entry is dated after today, and so is a correction to a reference that the pilot doesn't have.
 - **Corrections** can move a lapse date earlier or take it away, and reminders follow at once. If a notice's date is earlier than that reminder's last one, its `replaces` has the date that the pilot was told before. Read what `correct_flight` returns, since no notice is sent for a privilege that has no reminder, or no lapse date any more.
+- **Moves.** For the first pilot a move is a correction, so read what it returns too. They keep the reference as a withdrawn flight, so a resend for them is reported and doesn't count. From then on, correct or move the flight under the second pilot, since a correction under the first would give them entries of their own again. A move is refused if the pilots are the same, the first has no such flight, or the second already has entries under that reference. A withdrawn flight with that reference is replaced, so you can move a flight back.
 - **Time.** The package reads no clock. Call `fire_due` at least once a day with your local date, after logging the entries that have arrived.
 - **Actions** may use ports and wait. Put any `with` that they need outside `runs.keeping`. One that doesn't get through should `fail lapse.NotSent { reason: "…" }`. It then stays pending, the others still fire, and `fire_due` fails with `Undelivered`, which lists them. They run one at a time, so give each its own time limit: one that hangs or panics holds up all those after it.
-- **Restarts.** A tracker isn't saved, and tasks can't share one. Rebuild it from your own records, and pass `add_reminder` the `lapse_date` of that reminder's last notice as `fired_for`, or the notice is sent again. Save what `flights` lists, and log that first, before any resends, so that corrections and withdrawals still stand. Entries with no reference aren't in that list. Log the whole history before the first `fire_due`, in as few calls as you can, since every call reads the pilot's whole logbook.
+- **Restarts.** A tracker isn't saved, and tasks can't share one. Rebuild it from your own records, and pass `add_reminder` the `lapse_date` of that reminder's last notice as `fired_for`, or the notice is sent again. Save what `flights` lists, and log that first, before any resends, so that corrections, withdrawals and moves still stand. After a move, save both pilots' lists together. Entries with no reference aren't in that list. Log the whole history before the first `fire_due`, in as few calls as you can, since every call reads the pilot's whole logbook.
 - **Ids** only work in the tracker that gave them out, so after a restart, use the new ones. Any other tracker refuses them as unknown. It can tell because each draws a random stamp, and the chance that two draw the same one is 1 in 2^53.
 - **A tracker can't be copied,** since both would send the same notices. Pass it with `edit`, and reach one in a record or a list with `edit tracker = club.tracker`.
 
@@ -61,13 +63,15 @@ fn main() {
 **Lapse dates**
 - A pilot is current on the day before the lapse date, and on no day from then on. There's no lapse date exactly when there's no day on which the pilot is current.
 - A lapse date depends only on the qualifying entries, in any order, whichever flights they're in. So after a correction, it's what it would be had the logbook been right from the start.
-- No call but `correct_flight` moves a lapse date earlier or takes it away.
+- No call moves a lapse date earlier or takes it away, except `correct_flight`, and `move_flight` for its first pilot.
 
 **Flights**
 - `log_flights` adds the first flight sent with each new reference, in that order, and leaves the flights that were held as they were. It returns exactly the references that were sent with other entries, ignoring their order, each once.
 - `correct_flight` replaces one flight's entries. It returns exactly the privileges whose lapse dates changed, each once, with the right dates before and after.
 - Those two and `log` change one pilot's logbook and move that pilot's reminders, and change nothing else.
-- `flights` lists every flight as it stands, in the order first logged. Logging that list for a pilot with no flights restores them.
+- `move_flight` leaves the flight withdrawn for the first pilot, and puts its entries at the end of the second's flights, in place of any withdrawn one with that reference. No entry is lost or doubled. It moves those two pilots' reminders, fires none, and changes nothing else.
+- It returns exactly the lapse dates that changed, each once, with the right pilot, privilege and dates.
+- `flights` lists every flight as it stands, in the order that they were first logged or moved there. Logging that list for a pilot with no flights restores them.
 
 **Reminders**
 - `pending` lists exactly the pending reminders, each once and earliest first. Each is set for its lead before the lapse date that the whole logbook gives.
@@ -76,12 +80,12 @@ fn main() {
 - No reminder fires for a pilot who has never been current, or who will still be current when its lead has gone by.
 - `fire_due` fires exactly the reminders that are due, each once and earliest first. Each notice has the right ids, names, lapse date, days left and replaced date.
 - A reminder whose action fails stays pending, and is listed in `Undelivered` with its reason. One that isn't due is left alone.
-- Two notices in a row that get through from one reminder never name the same date. Once one has got through, no series of calls on that tracker fires it again for that lapse date, unless it includes a correction for that pilot.
+- Two notices in a row that get through from one reminder never name the same date. Once one has got through, no series of calls on that tracker fires it again for that lapse date, unless it corrects one of that pilot's flights or moves one away.
 
 **Adding and removing**
 - Every reminder has a registered pilot and privilege. Removing either removes its reminders.
 - Adding a pilot, a privilege or a reminder stores what it was given, `fired_for` included, under an id that isn't in use. Adding or removing one leaves everything else as it was.
-- A call is refused, or a removal returns false, exactly when an id is unknown, a reference is empty, an entry is in the future or the flight to correct isn't there. It then changes nothing. An id with another stamp is always unknown.
+- A call is refused, or a removal returns false, exactly when an id is unknown, a reference is empty, an entry is in the future, the flight to correct or move isn't there, or a move is to the same pilot or to one who has entries under that reference. It then changes nothing. An id with another stamp is always unknown.
 - No call on a tracker panics, however long the logbook, except perhaps `fire_due`, which runs your actions.
 
 ## Where the proofs stop
@@ -91,4 +95,4 @@ fn main() {
 - Also only tested: which reason a refusal gives, the messages' words, and that a removed id is never given out again.
 - The ranges of dates, counts and leads are checked at run time, unless your own code proves them.
 
-The tests include random runs against a plain model that counts entries day by day, with late entries, resends, corrections, failed actions, removals and restarts. test/many_flights.stet logs, resends and corrects a logbook of 100,000 flights.
+The tests include random runs against a plain model that counts entries day by day, with late entries, resends, corrections, moves, failed actions, removals and restarts. test/many_flights.stet logs, resends and corrects a logbook of 100,000 flights, and moves a flight between two that long.
