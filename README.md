@@ -1,6 +1,6 @@
 # lapse
 
-A Stet package of reminders that fire before a pilot's privilege lapses. You register pilots, privileges and reminders, and log flights as they arrive, however late. A flight that's sent twice counts once, and a wrong one can be corrected, or moved to the pilot who flew it. Each change recomputes the pilot's lapse dates from the whole logbook, and moves their reminders to match.
+A Stet package of reminders that fire before a pilot's privilege lapses. You register pilots, privileges and reminders, and log flights as they arrive, however late. A flight that's sent twice for a pilot counts once, and a wrong one can be corrected, or moved to the pilot who flew it. Each change recomputes the pilot's lapse dates from the whole logbook, and moves their reminders to match.
 
 Add it to your project with `stet add PATH/TO/lapse club/lapse`, and write `may use Random` under its entry in package.stet. Then:
 
@@ -51,9 +51,9 @@ fn main() {
 
 - **Privileges.** A pilot is current on a day when all of a privilege's requirements are met on that day. Each is a count of activities within `:days(n)` or `:calendar_months(n)`. An entry counts from its own date until its window ends, whenever it was logged.
 - **Flights.** A flight is a reference that you choose, and its entries. One with no entries is withdrawn, and a later correction can restore it. A resend changes nothing, so it never undoes a correction. A call is refused whole if a reference is empty or an entry is dated after today, and so is a correction to a reference that the pilot doesn't have.
-- **Corrections** can move a lapse date earlier or take it away, and reminders follow at once. If a notice's date is earlier than that reminder's last one, its `replaces` has the date that the pilot was told before. Read what `correct_flight` returns, since no notice is sent for a privilege that has no reminder, or no lapse date any more.
-- **Moves.** For the first pilot a move is a correction, so read what it returns too. They keep the reference as a withdrawn flight, so a resend for them is reported and doesn't count. From then on, correct or move the flight under the second pilot, since a correction under the first would give them entries of their own again. A move is refused if the pilots are the same, the first has no such flight, or the second already has entries under that reference. A withdrawn flight with that reference is replaced, so you can move a flight back.
-- **Time.** The package reads no clock. Call `fire_due` at least once a day with your local date, after logging the entries that have arrived.
+- **Corrections** can move a lapse date earlier or take it away, and reminders follow at once. If a notice's date is earlier than that reminder's last one, its `replaces` has the date that the pilot was told before. Read what `correct_flight` returns, since no notice is sent if the privilege has no reminder, has no lapse date any more, or is back at the date that the pilot was last told.
+- **Moves.** For the first pilot a move is a correction, so read what it returns too. They keep the reference as a withdrawn flight, so a resend for them is reported and doesn't count. From then on, correct or move the flight under the second pilot. Under the first, a correction is accepted and makes the flight count for both, and a move to a third pilot passes on an empty flight. A move is refused if the pilots are the same, the first has no such flight, or the second already has entries under that reference. A withdrawn flight with that reference is replaced, so you can move a flight back.
+- **Time.** The package reads no clock. Call `fire_due` at least once a day with your local date, after logging the entries that have arrived. That date isn't checked: one that's too late sends notices early, and they aren't sent again on the right day.
 - **Actions** may use ports and wait. Put any `with` that they need outside `runs.keeping`. One that doesn't get through should `fail lapse.NotSent { reason: "…" }`. It then stays pending, the others still fire, and `fire_due` fails with `Undelivered`, which lists them. They run one at a time, so give each its own time limit: one that hangs or panics holds up all those after it.
 - **Restarts.** A tracker isn't saved, and tasks can't share one. Rebuild it from your own records, and pass `add_reminder` the `lapse_date` of that reminder's last notice as `fired_for`, or the notice is sent again. Save what `flights` lists, and log that first, before any resends, so that corrections, withdrawals and moves still stand. After a move, save both pilots' lists together. Entries with no reference aren't in that list. Log the whole history before the first `fire_due`, in as few calls as you can, since every call reads the pilot's whole logbook.
 - **Ids** only work in the tracker that gave them out, so after a restart, use the new ones. Any other tracker refuses them as unknown. It can tell because each draws a random stamp, and the chance that two draw the same one is 1 in 2^53.
@@ -68,31 +68,37 @@ fn main() {
 **Flights**
 - `log_flights` adds the first flight sent with each new reference, in that order, and leaves the flights that were held as they were. It returns exactly the references that were sent with other entries, ignoring their order, each once.
 - `correct_flight` replaces one flight's entries. It returns exactly the privileges whose lapse dates changed, each once, with the right dates before and after.
-- Those two and `log` change one pilot's logbook and move that pilot's reminders, and change nothing else.
-- `move_flight` leaves the flight withdrawn for the first pilot, and puts its entries at the end of the second's flights, in place of any withdrawn one with that reference. No entry is lost or doubled. It moves those two pilots' reminders, fires none, and changes nothing else.
-- It returns exactly the lapse dates that changed, each once, with the right pilot, privilege and dates.
+- `log` adds its entries and leaves the flights alone.
+- Logging or correcting changes one pilot's logbook, moves that pilot's reminders, and changes nothing else.
+- `move_flight` leaves the flight withdrawn for the first pilot, and puts its entries at the end of the second's flights, in place of any withdrawn one with that reference. The move itself loses or doubles no entry. It moves those two pilots' reminders, fires none, and changes nothing else.
+- `move_flight` returns exactly the lapse dates that changed, each once, with the right pilot, privilege and dates.
 - `flights` lists every flight as it stands, in the order that they were first logged or moved there. Logging that list for a pilot with no flights restores them.
 
 **Reminders**
 - `pending` lists exactly the pending reminders, each once and earliest first. Each is set for its lead before the lapse date that the whole logbook gives.
-- A reminder is pending exactly when there's a lapse date and it differs from the one in its last delivered notice, or in `fired_for` until it has one.
-- `log` adds its entries and leaves the flights alone. If it leaves a lapse date alone, it sets none of its reminders again. If it moves one, it sets them all again, except perhaps one whose last notice was for a date that the logbook hadn't reached.
+- A reminder is pending exactly when there's a lapse date, and it isn't the one in the reminder's last delivered notice. Until it has delivered one, `fired_for` counts as that date.
+- So a reminder that has fired is set again when its lapse date moves to any other date, and not before.
 - No reminder fires for a pilot who has never been current, or who will still be current when its lead has gone by.
 - `fire_due` fires exactly the reminders that are due, each once and earliest first. Each notice has the right ids, names, lapse date, days left and replaced date.
 - A reminder whose action fails stays pending, and is listed in `Undelivered` with its reason. One that isn't due is left alone.
-- Two notices in a row that get through from one reminder never name the same date. Once one has got through, no series of calls on that tracker fires it again for that lapse date, unless it corrects one of that pilot's flights or moves one away.
+- A reminder never delivers two notices in a row for the same lapse date. It never repeats a date at all, unless one of that pilot's flights is corrected or moved away in between.
 
-**Adding and removing**
+**Adding, removing and refusals**
 - Every reminder has a registered pilot and privilege. Removing either removes its reminders.
-- Adding a pilot, a privilege or a reminder stores what it was given, `fired_for` included, under an id that isn't in use. Adding or removing one leaves everything else as it was.
-- A call is refused, or a removal returns false, exactly when an id is unknown, a reference is empty, an entry is in the future, the flight to correct or move isn't there, or a move is to the same pilot or to one who has entries under that reference. It then changes nothing. An id with another stamp is always unknown.
-- No call on a tracker panics, however long the logbook, except perhaps `fire_due`, which runs your actions.
+- Adding a pilot, a privilege or a reminder stores what it was given, `fired_for` included, under an id that isn't in use. Adding or removing one changes nothing else.
+- A call is refused exactly when one of these holds, and it then changes nothing:
+  - An id is unknown, as one with another tracker's stamp always is. A removal then returns false.
+  - A reference is empty, or an entry is dated after today.
+  - The pilot has no flight with the reference to correct or move. A withdrawn or moved one still counts as theirs.
+  - A move is to the same pilot, or to one who has entries under that reference.
+- Given values that are in range, no call on a tracker panics, however long the logbook, except perhaps `fire_due`, which runs your actions.
 
 ## Where the proofs stop
-- They follow a reminder as far as `Reminder.fire`, the two lines that call its action. That those call it once with that notice and pass on its failure, and that nothing else calls it, is only tested.
-- Those about `fire_due` hold when it returns or fails, so they don't say what's left after an action panics.
-- They cover one tracker. That two trackers get different stamps, and that a restart with `fired_for` repeats no notice, is only tested.
+- "Counts once" is proved within one pilot's logbook, and not across the club. If two pilots have entries under one reference, both count, even after a move.
+- The last step of firing, the two lines of `Reminder.fire`, is only tested: that it calls your action once with the notice, and passes on its failure. So is the rule that nothing else calls your action.
+- The proofs about `fire_due` hold when it returns or fails, so they don't say what's left after an action panics.
+- The proofs cover one tracker. That two trackers get different stamps, and that a restart with `fired_for` repeats no notice, is only tested.
 - Also only tested: which reason a refusal gives, the messages' words, and that a removed id is never given out again.
-- The ranges of dates, counts and leads are checked at run time, unless your own code proves them.
+- A value that's out of range panics in your own code, before the tracker can refuse it. That includes a count of 0, a negative lead, the year 27, and a privilege with no requirements. Check outside input with `Count.of`, `Days.of`, `Months.of` and `EntryDate.of`, which return none instead.
 
 The tests include random runs against a plain model that counts entries day by day, with late entries, resends, corrections, moves, failed actions, removals and restarts. test/many_flights.stet logs, resends and corrects a logbook of 100,000 flights, and moves a flight between two that long.
