@@ -1,5 +1,6 @@
 // What the tests share.
 
+import json { Json }
 import lapse {
   Count, Entry, Flight, LapseChange, Notice, NotSent, PilotId, Privilege, PrivilegeId, Requirement,
   Tracker,
@@ -51,11 +52,15 @@ pub fn withdrawn(reference: Str) -> Flight { Flight { reference, entries: [] } }
 // A club whose pilots each have a reminder 14 days before their passenger currency lapses.
 pub data Airfield { tracker: Tracker, passengers: PrivilegeId }
 
-// Also returns Ann, who has flight A, and so lapses on 2027-01-18.
-pub fn open_airfield() -> (Airfield, PilotId) {
+pub fn Airfield.new() -> Airfield {
   var tracker = Tracker.new()
   privilege = tracker.add_privilege(passengers())
-  var airfield = Airfield { tracker, passengers: privilege }
+  Airfield { tracker, passengers: privilege }
+}
+
+// Also returns Ann, who has flight A, and so lapses on 2027-01-18.
+pub fn open_airfield() -> (Airfield, PilotId) {
+  var airfield = Airfield.new()
   ann = airfield.enroll("Ann")
   expect airfield.send(ann, [flight_a()]) == []
   expect airfield.set_for(ann) == [day("2027-01-04")]
@@ -82,4 +87,18 @@ pub fn Airfield.lapse_date(self, pilot: PilotId) -> Date? {
 
 pub fn Airfield.set_for(self, pilot: PilotId) -> List<Date> {
   @tracker.pending().filter(each => each.pilot == pilot).map(each => each.fires_on)
+}
+
+// How a club might save a pilot's flights.
+pub data Saved is Json { flights: List<Flight> }
+
+pub fn Airfield.save(self, pilot: PilotId) -> Text {
+  json.encode(Saved { flights: @tracker.flights(pilot) })
+}
+
+// Enrolls a pilot after a restart, and logs what was saved for them.
+pub fn Airfield.restore(edit self, name: Str, saved: Str) -> PilotId {
+  pilot = @enroll(name)
+  expect @send(pilot, json.decode<Saved>(saved).flights) == []
+  pilot
 }

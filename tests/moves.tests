@@ -1,6 +1,6 @@
 // Moving a flight to another pilot.
 
-import lapse { Entry, Flight, PilotId, PilotLapseChange, Privilege, Requirement }
+import lapse { Entry, Flight, LapseChange, PilotId, PilotLapseChange, Privilege, Requirement }
 import runs
 import time { Date }
 import ./club {
@@ -33,6 +33,11 @@ fn Airfield.move_b(edit self, from: PilotId, to: PilotId) -> Set<PilotLapseChang
 // A change to a pilot's lapse date for passengers.
 fn Airfield.change(self, pilot: PilotId, before: Str?, after: Str?) -> PilotLapseChange {
   PilotLapseChange { pilot, privilege: @passengers, before: before.map(day), after: after.map(day) }
+}
+
+// What a correction returns if it changes the lapse date for passengers.
+fn Airfield.corrected(self, before: Str?, after: Str?) -> List<LapseChange> {
+  [LapseChange { privilege: @passengers, before: before.map(day), after: after.map(day) }]
 }
 
 // Returns the notices that one firing sends.
@@ -189,5 +194,69 @@ test "entries with no reference stay where they are" {
     expect club.lapse_date(ann) == day("2027-03-01")
     _ = club.correct(cy, withdrawn("B"))
     expect club.lapse_date(cy) is none and club.set_for(cy) == []
+  })
+}
+
+test "a flight that has moved away can't be corrected or withdrawn under its first pilot" {
+  runs.keeping(() => {
+    var (club, ann, bo, _) = three_pilots()
+    _ = club.move_b(ann, bo)
+    expect club.correct(ann, flight_b(4)) fails _
+    expect club.correct(ann, withdrawn("B")) fails _
+    expect club.lapse_date(ann) == day("2027-01-18") and club.lapse_date(bo) == day("2027-04-02")
+    expect club.fire("2027-01-07") == [(ann, day("2027-01-18"), 11, none)]
+  })
+}
+
+test "only the pilot who has a flight now can pass it on" {
+  runs.keeping(() => {
+    var (club, ann, bo, cy) = three_pilots()
+    _ = club.move_b(ann, bo)
+    expect club.move_b(ann, cy) fails _
+    expect club.tracker.flights(cy) == []
+    expect club.send(ann, [flight_b(3)]) == ["B"] and club.lapse_date(ann) == day("2027-01-18")
+
+    lost = club.change(bo, "2027-04-02", "2027-01-30")
+    gained = club.change(cy, none, "2027-04-02")
+    expect club.move_b(bo, cy) == Set.of([lost, gained])
+  })
+}
+
+test "a flight that's moved back is the first pilot's to correct, and not the second's" {
+  runs.keeping(() => {
+    var (club, ann, bo, _) = three_pilots()
+    _ = club.move_b(ann, bo)
+    _ = club.move_b(bo, ann)
+    expect club.correct(ann, flight_b(1)) == club.corrected("2027-04-02", "2027-01-18")
+    expect club.correct(bo, flight_b(3)) fails _
+    expect club.lapse_date(bo) == day("2027-01-30")
+  })
+}
+
+test "a restart still tells a flight that has moved away from a withdrawn one" {
+  runs.keeping(() => {
+    var (was, was_ann, was_bo, _) = three_pilots()
+    _ = was.correct(was_ann, withdrawn("A"))
+    _ = was.move_b(was_ann, was_bo)
+
+    var club = Airfield.new()
+    ann = club.restore("Ann", was.save(was_ann))
+    bo = club.restore("Bo", was.save(was_bo))
+    cy = club.enroll("Cy")
+    expect club.correct(ann, flight_b(3)) fails _
+    expect club.move_b(ann, cy) fails _
+    expect club.correct(ann, flight_a()) == club.corrected(none, "2027-01-18")
+    _ = club.move_b(bo, ann)
+    expect club.lapse_date(ann) == day("2027-04-02")
+  })
+}
+
+test "a withdrawn flight that's moved can only be restored for its new pilot" {
+  runs.keeping(() => {
+    var (club, ann, bo, _) = three_pilots()
+    _ = club.correct(ann, withdrawn("B"))
+    _ = club.move_b(ann, bo)
+    expect club.correct(ann, flight_b(3)) fails _
+    expect club.correct(bo, flight_b(3)) == club.corrected("2027-01-30", "2027-04-02")
   })
 }
