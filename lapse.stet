@@ -124,6 +124,9 @@ pub type Refusal =
   | unknown_flight(Text)
   | same_pilot
   | reference_in_use(Text)
+  | moved_away(Text)
+  | marked_with_entries(Text)
+  | marked_by_correction(Text)
 
 Refusal is Shown {
   fn text(self) -> Text {
@@ -136,6 +139,13 @@ Refusal is Shown {
       :same_pilot => "a flight can't be moved from a pilot to the same pilot"
       :reference_in_use(reference) => {
         "the pilot who would get the flight already has one with the reference \"{reference}\""
+      }
+      :moved_away(reference) => "the flight \"{reference}\" was moved to another pilot"
+      :marked_with_entries(reference) => {
+        "the flight \"{reference}\" is marked as moved away, but has entries"
+      }
+      :marked_by_correction(reference) => {
+        "a correction can't mark the flight \"{reference}\" as moved away"
       }
     }
   }
@@ -173,6 +183,18 @@ pub unique type Tracker {
             now.logbook.lapse_date(privilege),
             was.logbook.lapse_date(privilege),
           )
+        }
+      }
+    }
+  }
+
+  // Once a flight has moved away from a pilot, only a move can change that. `move_flight` claims
+  // that it has to be a move to them.
+  claim every pub method except [move_flight] {
+    every key: Id<Pilot> {
+      if (old @pilots).get(key) is some(was) and @pilots.get(key) is some(now) {
+        every reference: Text {
+          if was.logbook.moved_away.has(reference) { now.logbook.moved_away.has(reference) }
         }
       }
     }
@@ -319,6 +341,7 @@ pub fn Tracker.log(edit self, pilot: PilotId, entries: [Entry], today: Date) fai
     @changed_only_logbooks(old self, [pilot.key])
       and now.unreferenced == was.unreferenced + entries
       and identical(now.flights, was.flights)
+      and identical(now.moved_away, was.moved_away)
   }
 
   // A lapse date only moves later, and that sets a reminder again. The exception is a `fired_for`
@@ -358,11 +381,16 @@ spec fn is_valid(flight: Flight, today: Date) -> Bool {
 
 // Adds the flights whose references are new to a pilot's logbook, and moves that pilot's reminders
 // to match. Any other flight changes nothing. Returns the references that were sent with entries
-// other than those held, each once.
+// other than those held, each once. A flight is added with its `has_moved_away`, so logging what
+// `flights` listed restores that too.
 pub fn Tracker.log_flights(edit self, pilot: PilotId, flights: [Flight], today: Date) -> List<Text>
     fails Refusal {
   claim never panics
-  claim succeeds == ((old self).has_pilot(pilot) and flights.all(flight => is_valid(flight, today)))
+  claim succeeds
+    == ((old self).has_pilot(pilot)
+      and flights.all(flight => is_valid(flight, today))
+      and every flight in flights { not flight.has_moved_away or flight.entries.size == 0 })
+
   claim if fails { identical(self, old self) }
   claim if succeeds {
     logbook = @pilots.at(pilot.key).logbook
@@ -376,6 +404,10 @@ pub fn Tracker.log_flights(edit self, pilot: PilotId, flights: [Flight], today: 
 
   pilot_key = @find(@pilots, pilot) else fail :unknown_pilot
   refuse_invalid(flights, today)
+  if flights.first_where(flight => flight.is_marked_with_entries()) is some(flight) {
+    fail :marked_with_entries(flight.reference)
+  }
+
   edit logbook = @pilots.at(pilot_key).logbook
   disputed = logbook.add_flights(flights)
   affected = @by_pilot.members_of(pilot_key)
@@ -401,7 +433,8 @@ spec fn Tracker.reports(self, changes: [LapseChange], was: Logbook, now: Logbook
 
 // Replaces all the entries of the pilot's flight with this reference, and moves that pilot's
 // reminders to match. Giving no entries withdraws it. Returns each privilege whose lapse date
-// changed for the pilot, whether or not it has a reminder.
+// changed for the pilot, whether or not it has a reminder. It can't change a flight that has moved
+// away, or mark one as that.
 pub fn Tracker.correct_flight(
   edit self,
   pilot: PilotId,
@@ -412,7 +445,9 @@ pub fn Tracker.correct_flight(
   claim succeeds
     == ((old self).has_pilot(pilot)
       and is_valid(flight, today)
-      and (old @pilots).at(pilot.key).logbook.flights.has(flight.reference))
+      and (old @pilots).at(pilot.key).logbook.flights.has(flight.reference)
+      and not (old @pilots).at(pilot.key).logbook.moved_away.has(flight.reference)
+      and not flight.has_moved_away)
 
   claim if fails { identical(self, old self) }
   claim if succeeds {
@@ -439,16 +474,15 @@ pub fn Tracker.correct_flight(
 
   pilot_key = @find(@pilots, pilot) else fail :unknown_pilot
   refuse_invalid([flight], today)
-  if not @pilots.at(pilot_key).logbook.flights.has(flight.reference) {
-    fail :unknown_flight(flight.reference)
-  }
-
+  refuse_unowned(@pilots.at(pilot_key).logbook, flight.reference)
+  if flight.has_moved_away { fail :marked_by_correction(flight.reference) }
   @correct(pilot_key, flight)
 }
 
 // Makes a correction that has been checked, and returns the lapse dates that it changed.
 fn Tracker.correct(edit self, pilot: Id<Pilot>, flight: Flight) -> List<LapseChange> {
-  proved require @pilots.has(pilot) and @pilots.at(pilot).logbook.flights.has(flight.reference)
+  proved require @pilots.has(pilot) and @pilots.at(pilot).logbook.owns(flight.reference)
+  proved require not flight.is_marked_with_entries()
 
   claim @changed_only_logbooks(old self, [pilot])
   claim @pilots.at(pilot).logbook.has_corrected((old @pilots).at(pilot).logbook, flight)
@@ -467,9 +501,9 @@ spec fn Tracker.lapse_of(self, pilot: Id<Pilot>, privilege: Id<Privilege>) -> La
 }
 
 // Moves a flight to the end of another pilot's flights, and both pilots' reminders to match. The
-// first pilot keeps it as withdrawn, so that a resend can't make it count for both. It replaces a
-// withdrawn flight with that reference, so it can be moved back. Returns each lapse date that
-// changed for either pilot, whether or not it has a reminder.
+// first pilot keeps its reference, marked as moved away, so that nothing can make it count for
+// both. It replaces an empty flight with that reference, so it can be moved back. Returns each
+// lapse date that changed for either pilot, whether or not it has a reminder.
 pub fn Tracker.move_flight(
   edit self,
   from: PilotId,
@@ -484,6 +518,7 @@ pub fn Tracker.move_flight(
       and from != to
       and reference.size > 0
       and (old @pilots).at(from.key).logbook.flights.has(reference)
+      and not (old @pilots).at(from.key).logbook.moved_away.has(reference)
       and if (old @pilots).at(to.key).logbook.flights.get(reference) is some(held) {
         held.size == 0
       })
@@ -493,8 +528,9 @@ pub fn Tracker.move_flight(
     first = (old @pilots).at(from.key).logbook
     second = (old @pilots).at(to.key).logbook
     moved = Flight { reference, entries: first.flights[reference] }
+    left = Flight { reference, entries: [], has_moved_away: true }
     @changed_only_logbooks(old self, [from.key, to.key])
-      and @pilots.at(from.key).logbook.has_corrected(first, Flight { reference, entries: [] })
+      and @pilots.at(from.key).logbook.has_corrected(first, left)
       and @pilots.at(to.key).logbook.has_received(second, moved)
   }
 
@@ -538,6 +574,17 @@ pub fn Tracker.move_flight(
     }
   }
 
+  // Nobody gets back a flight that has moved away, unless it's this one and they're its new pilot.
+  claim every key: Id<Pilot> {
+    if (old @pilots).get(key) is some(was) and @pilots.get(key) is some(now) {
+      every other: Text {
+        if was.logbook.moved_away.has(other) and not now.logbook.moved_away.has(other) {
+          key == to.key and other == reference
+        }
+      }
+    }
+  }
+
   // No entry is lost, or comes to count twice.
   claim if succeeds {
     every entry: Entry {
@@ -551,18 +598,18 @@ pub fn Tracker.move_flight(
   to_key = @find(@pilots, to) else fail :unknown_pilot
   if from_key == to_key { fail :same_pilot }
   if reference.is_empty() { fail :empty_reference }
-  entries = @pilots.at(from_key).logbook.flights.get(reference) else fail :unknown_flight(reference)
+  refuse_unowned(@pilots.at(from_key).logbook, reference)
   if @pilots.at(to_key).logbook.has_entries_in(reference) { fail :reference_in_use(reference) }
 
-  flight = Flight { reference, entries }
-  lost = @correct(from_key, Flight { reference, entries: [] })
+  flight = Flight { reference, entries: @pilots.at(from_key).logbook.flights[reference] }
+  lost = @correct(from_key, Flight { reference, entries: [], has_moved_away: true })
   gained = @receive(to_key, flight)
   for_pilot(from, lost) + for_pilot(to, gained)
 }
 
 // Gives a pilot a flight that was another's, and returns the lapse dates that it changed.
 fn Tracker.receive(edit self, pilot: Id<Pilot>, flight: Flight) -> List<LapseChange> {
-  proved require @pilots.has(pilot)
+  proved require @pilots.has(pilot) and not flight.has_moved_away
   proved require not @pilots.at(pilot).logbook.has_entries_in(flight.reference)
 
   claim @changed_only_logbooks(old self, [pilot])
@@ -630,7 +677,8 @@ fn Tracker.changes(self, before: [LapseDate?], after: [LapseDate?]) -> List<Laps
   changes
 }
 
-// Lists a pilot's flights as they stand, withdrawn ones included, in the order that they arrived.
+// Lists a pilot's flights as they stand, in the order that they arrived. That includes those that
+// are withdrawn or have moved away.
 pub fn Tracker.flights(self, pilot: PilotId) -> List<Flight> fails Refusal {
   claim never panics
   claim succeeds == @has_pilot(pilot)
@@ -645,6 +693,13 @@ fn refuse_invalid(flights: [Flight], today: Date) fails Refusal {
 
   if flights.any(flight => flight.reference.is_empty()) { fail :empty_reference }
   for flight in flights { refuse_future(flight.entries, today) }
+}
+
+fn refuse_unowned(logbook: Logbook, reference: Str) fails Refusal {
+  claim succeeds == logbook.owns(reference)
+
+  if not logbook.flights.has(reference) { fail :unknown_flight(reference) }
+  if logbook.moved_away.has(reference) { fail :moved_away(reference) }
 }
 
 // A mistyped year would otherwise keep a pilot current, and silence the reminders, for years.

@@ -1,5 +1,6 @@
 // What the tests share.
 
+import bytes { Bytes }
 import json { Json }
 import lapse {
   Count, Entry, Flight, LapseChange, Notice, NotSent, PilotId, Privilege, PrivilegeId, Requirement,
@@ -49,6 +50,10 @@ pub fn flight_b(count: Count) -> Flight {
 
 pub fn withdrawn(reference: Str) -> Flight { Flight { reference, entries: [] } }
 
+pub fn moved_away(reference: Str) -> Flight {
+  Flight { reference, entries: [], has_moved_away: true }
+}
+
 // A club whose pilots each have a reminder 14 days before their passenger currency lapses.
 pub data Airfield { tracker: Tracker, passengers: PrivilegeId }
 
@@ -90,7 +95,7 @@ pub fn Airfield.set_for(self, pilot: PilotId) -> List<Date> {
 }
 
 // How a club might save a pilot's flights.
-pub data Saved is Json { flights: List<Flight> }
+pub data Saved is Json, Bytes { flights: List<Flight> }
 
 pub fn Airfield.save(self, pilot: PilotId) -> Text {
   json.encode(Saved { flights: @tracker.flights(pilot) })

@@ -213,6 +213,11 @@ fn Club.correct(edit self, pilot: Slot, flight: Flight) {
     return
   }
 
+  if @pilots[pilot].flights[at].has_moved_away {
+    expect @tracker.correct_flight(@pilot_ids[pilot], flight, @today) fails :moved_away(_)
+    return
+  }
+
   before = @lapse_dates()[pilot]
   @pilots[pilot].flights[at] = flight
   @pilots[pilot].was_corrected = true
@@ -237,6 +242,11 @@ fn Club.move(edit self, from: Slot, reference: Str, to: Slot) {
     return
   }
 
+  if @pilots[from].flights[at].has_moved_away {
+    expect @tracker.move_flight(from_id, reference, to_id) fails :moved_away(_)
+    return
+  }
+
   if @pilots[to].find(reference) is some(taken) {
     if @pilots[to].flights[taken].entries.size > 0 {
       expect @tracker.move_flight(from_id, reference, to_id) fails :reference_in_use(_)
@@ -249,6 +259,7 @@ fn Club.move(edit self, from: Slot, reference: Str, to: Slot) {
   before = @lapse_dates()
   @pilots[to].flights.push(@pilots[from].flights[at])
   @pilots[from].flights[at].entries.clear()
+  @pilots[from].flights[at].has_moved_away = true
   @pilots[from].was_corrected = true
   after = @lapse_dates()
   var expected = Set<PilotLapseChange>()

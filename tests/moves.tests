@@ -1,10 +1,15 @@
 // Moving a flight to another pilot.
 
-import lapse { Entry, Flight, LapseChange, PilotId, PilotLapseChange, Privilege, Requirement }
+import bytes
+import codec
+import lapse {
+  Entry, Flight, LapseChange, PilotId, PilotLapseChange, Privilege, Refusal, Requirement,
+}
 import runs
 import time { Date }
 import ./club {
-  Airfield, Mail, Outbox, day, flight_a, flight_b, landings, open_airfield, today, withdrawn,
+  Airfield, Mail, Outbox, Saved, day, flight_a, flight_b, landings, moved_away, open_airfield,
+  today, withdrawn,
 }
 
 with Mail = Outbox {}
@@ -161,7 +166,7 @@ test "a resend doesn't give a flight back to its first pilot, even after a resta
     expect club.send(ann, [flight_b(3)]) == ["B"] and club.send(bo, [flight_b(3)]) == []
     expect club.lapse_date(ann) == day("2027-01-18")
     saved = club.tracker.flights(ann)
-    expect saved == [flight_a(), withdrawn("B")]
+    expect saved == [flight_a(), moved_away("B")]
 
     var (restarted, new_ann) = open_airfield()
     expect restarted.send(new_ann, saved) == []
@@ -176,13 +181,13 @@ test "a flight that's moved back goes to the end, and the rest keep their order"
     var (club, ann, bo, _) = three_pilots()
     expect club.send(ann, later) == []
     _ = club.move_b(ann, bo)
-    expect club.tracker.flights(ann) == [flight_a(), withdrawn("B")] + later
+    expect club.tracker.flights(ann) == [flight_a(), moved_away("B")] + later
 
     lost = club.change(bo, "2027-04-02", "2027-01-30")
     gained = club.change(ann, "2027-01-18", "2027-04-02")
     expect club.move_b(bo, ann) == Set.of([lost, gained])
     expect club.tracker.flights(ann) == [flight_a()] + later + [flight_b(3)]
-    expect club.tracker.flights(bo) == [flight_c(), withdrawn("B")]
+    expect club.tracker.flights(bo) == [flight_c(), moved_away("B")]
   })
 }
 
@@ -201,8 +206,8 @@ test "a flight that has moved away can't be corrected or withdrawn under its fir
   runs.keeping(() => {
     var (club, ann, bo, _) = three_pilots()
     _ = club.move_b(ann, bo)
-    expect club.correct(ann, flight_b(4)) fails _
-    expect club.correct(ann, withdrawn("B")) fails _
+    expect club.correct(ann, flight_b(4)) fails :moved_away("B")
+    expect club.correct(ann, withdrawn("B")) fails :moved_away("B")
     expect club.lapse_date(ann) == day("2027-01-18") and club.lapse_date(bo) == day("2027-04-02")
     expect club.fire("2027-01-07") == [(ann, day("2027-01-18"), 11, none)]
   })
@@ -212,7 +217,7 @@ test "only the pilot who has a flight now can pass it on" {
   runs.keeping(() => {
     var (club, ann, bo, cy) = three_pilots()
     _ = club.move_b(ann, bo)
-    expect club.move_b(ann, cy) fails _
+    expect club.move_b(ann, cy) fails :moved_away("B")
     expect club.tracker.flights(cy) == []
     expect club.send(ann, [flight_b(3)]) == ["B"] and club.lapse_date(ann) == day("2027-01-18")
 
@@ -228,7 +233,7 @@ test "a flight that's moved back is the first pilot's to correct, and not the se
     _ = club.move_b(ann, bo)
     _ = club.move_b(bo, ann)
     expect club.correct(ann, flight_b(1)) == club.corrected("2027-04-02", "2027-01-18")
-    expect club.correct(bo, flight_b(3)) fails _
+    expect club.correct(bo, flight_b(3)) fails :moved_away("B")
     expect club.lapse_date(bo) == day("2027-01-30")
   })
 }
@@ -238,13 +243,14 @@ test "a restart still tells a flight that has moved away from a withdrawn one" {
     var (was, was_ann, was_bo, _) = three_pilots()
     _ = was.correct(was_ann, withdrawn("A"))
     _ = was.move_b(was_ann, was_bo)
+    expect was.tracker.flights(was_ann) == [withdrawn("A"), moved_away("B")]
 
     var club = Airfield.new()
     ann = club.restore("Ann", was.save(was_ann))
     bo = club.restore("Bo", was.save(was_bo))
     cy = club.enroll("Cy")
-    expect club.correct(ann, flight_b(3)) fails _
-    expect club.move_b(ann, cy) fails _
+    expect club.correct(ann, flight_b(3)) fails :moved_away("B")
+    expect club.move_b(ann, cy) fails :moved_away("B")
     expect club.correct(ann, flight_a()) == club.corrected(none, "2027-01-18")
     _ = club.move_b(bo, ann)
     expect club.lapse_date(ann) == day("2027-04-02")
@@ -256,7 +262,60 @@ test "a withdrawn flight that's moved can only be restored for its new pilot" {
     var (club, ann, bo, _) = three_pilots()
     _ = club.correct(ann, withdrawn("B"))
     _ = club.move_b(ann, bo)
-    expect club.correct(ann, flight_b(3)) fails _
+    expect club.correct(ann, flight_b(3)) fails :moved_away("B")
     expect club.correct(bo, flight_b(3)) == club.corrected("2027-01-30", "2027-04-02")
+  })
+}
+
+test "the refusal says that the flight was moved, whatever else is wrong with the move or mark" {
+  runs.keeping(() => {
+    var (club, ann, bo, _) = three_pilots()
+    _ = club.move_b(ann, bo)
+    expect club.move_b(ann, bo) fails :moved_away("B")
+    expect club.correct(ann, moved_away("B")) fails :moved_away("B")
+    expect club.correct(ann, Flight { ..flight_b(3), has_moved_away: true }) fails :moved_away("B")
+    expect "{Refusal.moved_away("B")}" == `the flight "B" was moved to another pilot`
+  })
+}
+
+test "neither a correction nor a resend marks a flight as moved away, or takes the mark off" {
+  runs.keeping(() => {
+    var (club, ann, bo, _) = three_pilots()
+    marked = Flight { ..flight_b(3), has_moved_away: true }
+    expect club.correct(ann, each(moved_away("B"), marked)) fails :marked_by_correction("B")
+    expect club.send(ann, [moved_away("B")]) == ["B"]
+    expect club.tracker.flights(ann) == [flight_a(), flight_b(3)]
+
+    _ = club.correct(ann, withdrawn("A"))
+    _ = club.move_b(ann, bo)
+    expect club.send(ann, [moved_away("A"), withdrawn("B"), moved_away("B")]) == []
+    expect club.tracker.flights(ann) == [withdrawn("A"), moved_away("B")]
+  })
+}
+
+test "a list that has entries in a flight that has moved away is refused whole" {
+  runs.keeping(() => {
+    var (club, ann) = open_airfield()
+    marked = Flight { ..flight_b(3), reference: each("A", "B"), has_moved_away: true }
+    expect club.send(ann, [flight_c(), marked]) fails :marked_with_entries(_)
+    expect club.tracker.flights(ann) == [flight_a()]
+  })
+}
+
+// These are A and an empty B, as they were written when a Flight had no `has_moved_away`.
+const unmarked_json = `{"flights":[{"reference":"A","entries":[`
+  + `{"date":"2026-10-20","activity":"landing","count":3}]},{"reference":"B","entries":[]}]}`
+
+const unmarked_bytes = "81e1f6a2021ba9abed4141a1032b08c57045e4190a51476c616e64696e6703414260"
+
+test "a list with no marks still loads, and its empty flights are withdrawn" {
+  flights: List<Flight> = [flight_a(), withdrawn("B")]
+  written = codec.from_hex(unmarked_bytes) else panic("it's hex")
+  expect bytes.try_decode<Saved>(written) == Saved { flights }
+  runs.keeping(() => {
+    var club = Airfield.new()
+    ann = club.restore("Ann", unmarked_json)
+    expect club.tracker.flights(ann) == flights
+    expect club.correct(ann, flight_b(3)) == club.corrected("2027-01-18", "2027-04-02")
   })
 }

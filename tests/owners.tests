@@ -81,14 +81,15 @@ test "a flight that has left a pilot isn't theirs until it's moved to them" (ste
           flight = club.held(pilot, reference) else continue
           has_left = club.left.has((pilot, reference))
           expect club.can_correct(pilot, reference) == not has_left
+          expect flight.has_moved_away == has_left
           if has_left { expect flight.entries == [] }
         }
       }
 
       for (pilot, reference) in copy club.left {
         (from, to) = (club.pilots[pilot], club.pilots[(pilot + 1) % 3])
-        expect club.airfield.correct(from, flight_of(reference, 3)) fails _
-        expect club.airfield.tracker.move_flight(from, reference.name, to) fails _
+        expect club.airfield.correct(from, flight_of(reference, 3)) fails :moved_away(_)
+        expect club.airfield.tracker.move_flight(from, reference.name, to) fails :moved_away(_)
       }
     }
   })
