@@ -319,3 +319,16 @@ test "a list with no marks still loads, and its empty flights are withdrawn" {
     expect club.correct(ann, flight_b(3)) == club.corrected("2027-01-18", "2027-04-02")
   })
 }
+
+test "a move doesn't take the place of the second pilot's withdrawn flight" {
+  runs.keeping(() => {
+    var (club, ann, bo, _) = three_pilots()
+    bos = Flight { reference: "B", entries: [landings("2026-12-01", 1)] }
+    expect club.send(bo, [bos]) == []
+    _ = club.correct(bo, withdrawn("B"))
+    expect club.move_b(ann, bo) fails :reference_in_use("B")
+    expect club.correct(bo, bos) == []
+    expect club.tracker.flights(ann) == [flight_a(), flight_b(3)]
+    expect club.lapse_date(ann) == day("2027-04-02")
+  })
+}
