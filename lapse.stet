@@ -200,6 +200,20 @@ pub unique type Tracker {
     }
   }
 
+  // Only a correction changes a flight that a pilot could correct. After any other call it's as it
+  // was, or it has moved away.
+  claim every pub method except [correct_flight] {
+    every key: Id<Pilot> {
+      if (old @pilots).get(key) is some(was) and @pilots.get(key) is some(now) {
+        every reference: Text {
+          if was.logbook.owns(reference) and not now.logbook.moved_away.has(reference) {
+            now.logbook.flights.get(reference) == was.logbook.flights.get(reference)
+          }
+        }
+      }
+    }
+  }
+
   // The stamp never changes, or the ids that were given out would stop working.
   claim every pub method { @stamp == old @stamp }
 

@@ -94,3 +94,29 @@ test "a flight that has left a pilot isn't theirs until it's moved to them" (ste
     }
   })
 }
+
+fn Club.count_correctable(edit self, reference: Reference) -> Int {
+  var count = 0
+  for pilot in 0..3 {
+    if @can_correct(pilot, reference) { count += 1 }
+  }
+
+  count
+}
+
+// A flight that took another's place would leave one fewer, even if both were withdrawn.
+test "a move leaves the club as many flights to correct as it had" (
+  steps: List<(Step, Slot, Slot)>,
+) {
+  runs.keeping(() => {
+    var club = Club.new()
+    for (step, from, to) in steps {
+      club.take_step(step)
+      for reference in Reference.all {
+        before = club.count_correctable(reference)
+        club.take_step(:move(from, reference, to))
+        expect club.count_correctable(reference) == before
+      }
+    }
+  })
+}
