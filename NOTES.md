@@ -1,7 +1,7 @@
 # Notes
 
 ## Open questions
-1. **What if the second pilot already has that reference?** The ticket doesn't say. If their flight has entries, even the same ones, the move is refused, since one of the two flights would be lost. If it's withdrawn, the moved flight replaces it, so that a move can be undone.
+None.
 
 ## Rules that must always hold
 1. A privilege's lapse date comes from the qualifying entries alone, whatever order they arrived in.
@@ -20,6 +20,7 @@
 14. A move happens whole or not at all. A refused one changes nothing.
 15. A move reports every lapse date that it changes, for both pilots, and changes nothing for anyone else.
 16. After a flight has moved away, nothing but a move to that pilot gives them entries under its reference, even after a restart that begins with their saved list.
+17. A move never takes the place of a flight that the second pilot could still correct.
 
 ## Other rules
 - A reminder stays registered after it fires. An entry, a correction or a moved flight that changes the lapse date sets it again, unless that's the date in its last notice. If its new day has already come, it fires at the next `fire_due`. That goes for a late entry that only lengthens currency in the past, too.
@@ -34,7 +35,7 @@
 - References belong to one pilot, and are matched by their exact spelling. Only an empty one is refused, so a space is a reference.
 - A resent flight changes nothing, and is reported if its entries differ from those held. Their order doesn't matter, but their number does: one entry of two landings differs from two entries of one. Its `has_moved_away` is neither compared nor stored.
 - A flight's entries are listed in the order that it was first logged or last corrected with. A correction doesn't change its place in the list.
-- A moved flight goes to the end of the second pilot's list, with its entries as they stand, even if it's withdrawn or replaces a withdrawn one. It stays in its place in the first pilot's list, marked as moved away.
+- A moved flight goes to the end of the second pilot's list, with its entries as they stand, even if it's withdrawn or is being moved back. It stays in its place in the first pilot's list, marked as moved away.
 - A move sends no notice itself, and doesn't check its entries' dates again.
 - A call with several faults is refused for the first of these: an unknown pilot, a move to the same pilot, an empty reference, an entry in the future, an unknown flight, a flight that has moved away, a wrong `has_moved_away`, a reference that's in use.
 - Activities are matched by their exact spelling. An entry that no privilege counts is kept, and counts toward privileges that are registered later.

@@ -516,7 +516,7 @@ spec fn Tracker.lapse_of(self, pilot: Id<Pilot>, privilege: Id<Privilege>) -> La
 
 // Moves a flight to the end of another pilot's flights, and both pilots' reminders to match. The
 // first pilot keeps its reference, marked as moved away, so that nothing can make it count for
-// both. It replaces an empty flight with that reference, so it can be moved back. Returns each
+// both. The second can't have that reference, unless it has moved away from them. Returns each
 // lapse date that changed for either pilot, whether or not it has a reminder.
 pub fn Tracker.move_flight(
   edit self,
@@ -533,8 +533,8 @@ pub fn Tracker.move_flight(
       and reference.size > 0
       and (old @pilots).at(from.key).logbook.flights.has(reference)
       and not (old @pilots).at(from.key).logbook.moved_away.has(reference)
-      and if (old @pilots).at(to.key).logbook.flights.get(reference) is some(held) {
-        held.size == 0
+      and if (old @pilots).at(to.key).logbook.flights.has(reference) {
+        (old @pilots).at(to.key).logbook.moved_away.has(reference)
       })
 
   claim if fails { identical(self, old self) }
@@ -613,7 +613,7 @@ pub fn Tracker.move_flight(
   if from_key == to_key { fail :same_pilot }
   if reference.is_empty() { fail :empty_reference }
   refuse_unowned(@pilots.at(from_key).logbook, reference)
-  if @pilots.at(to_key).logbook.has_entries_in(reference) { fail :reference_in_use(reference) }
+  if @pilots.at(to_key).logbook.owns(reference) { fail :reference_in_use(reference) }
 
   flight = Flight { reference, entries: @pilots.at(from_key).logbook.flights[reference] }
   lost = @correct(from_key, Flight { reference, entries: [], has_moved_away: true })
@@ -624,7 +624,7 @@ pub fn Tracker.move_flight(
 // Gives a pilot a flight that was another's, and returns the lapse dates that it changed.
 fn Tracker.receive(edit self, pilot: Id<Pilot>, flight: Flight) -> List<LapseChange> {
   proved require @pilots.has(pilot) and not flight.has_moved_away
-  proved require not @pilots.at(pilot).logbook.has_entries_in(flight.reference)
+  proved require not @pilots.at(pilot).logbook.owns(flight.reference)
 
   claim @changed_only_logbooks(old self, [pilot])
   claim @pilots.at(pilot).logbook.has_received((old @pilots).at(pilot).logbook, flight)

@@ -163,10 +163,6 @@ pub fn Logbook.correct(edit self, flight: Flight) {
   if flight.has_moved_away { @moved_away.add(flight.reference) }
 }
 
-pub fn Logbook.has_entries_in(self, reference: Str) -> Bool {
-  @flights.get(reference) is some(entries) and not entries.is_empty()
-}
-
 // True if this is `was`, with the flight at the end and no other by its reference.
 pub spec fn Logbook.has_received(self, was: Logbook, flight: Flight) -> Bool {
   @differs_only_by(was, flight)
@@ -174,9 +170,9 @@ pub spec fn Logbook.has_received(self, was: Logbook, flight: Flight) -> Bool {
       == was.flights.keys().filter(other => other != flight.reference) + [flight.reference]
 }
 
-// Adds a flight at the end, and drops any empty one that had its reference.
+// Adds a flight at the end, and drops any that had its reference and moved away.
 pub fn Logbook.receive(edit self, flight: Flight) {
-  proved require not @has_entries_in(flight.reference) and not flight.has_moved_away
+  proved require not @owns(flight.reference) and not flight.has_moved_away
 
   claim @has_received(old self, flight)
   claim every privilege: Privilege {
@@ -186,7 +182,7 @@ pub fn Logbook.receive(edit self, flight: Flight) {
   @moved_away.swap_remove(flight.reference)
   @flights.retain((reference, _) => reference != flight.reference)
   spec kept = self
-  proof dropping_withdrawn(old self, kept, flight.reference)
+  proof dropping_moved_away(old self, kept, flight.reference)
   @flights[flight.reference] = flight.entries
 
   prove every privilege: Privilege {
@@ -196,12 +192,12 @@ pub fn Logbook.receive(edit self, flight: Flight) {
   }
 }
 
-// Dropping a withdrawn flight leaves every entry, and the other references in their order.
-proof fn dropping_withdrawn(was: Logbook, now: Logbook, reference: Text) {
+// Dropping a flight that has moved away leaves every entry, and the other references in order.
+proof fn dropping_moved_away(was: Logbook, now: Logbook, reference: Text) {
   spec all = was.flights.entry_list()
   spec kept = now.flights.entry_list()
 
-  require not was.has_entries_in(reference), identical(now.unreferenced, was.unreferenced)
+  require not was.owns(reference), identical(now.unreferenced, was.unreferenced)
   require identical(kept, all.filter(each => each.key != reference))
 
   claim identical(now.entries(), was.entries())

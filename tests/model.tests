@@ -248,7 +248,7 @@ fn Club.move(edit self, from: Slot, reference: Str, to: Slot) {
   }
 
   if @pilots[to].find(reference) is some(taken) {
-    if @pilots[to].flights[taken].entries.size > 0 {
+    if not @pilots[to].flights[taken].has_moved_away {
       expect @tracker.move_flight(from_id, reference, to_id) fails :reference_in_use(_)
       return
     }

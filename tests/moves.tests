@@ -146,11 +146,11 @@ test "a move that's refused changes nothing" {
   })
 }
 
-test "a move never overwrites a flight that has entries" {
+test "a move never overwrites a flight that the second pilot could correct" {
   runs.keeping(() => {
     var (club, ann, bo, _) = three_pilots()
     anns = each(flight_b(3), withdrawn("B"))
-    bos = each(flight_b(3), flight_b(1))
+    bos = each(flight_b(3), flight_b(1), withdrawn("B"))
     _ = club.correct(ann, anns)
     expect club.send(bo, [bos]) == []
     expect club.move_b(ann, bo) fails :reference_in_use("B")
