@@ -1,9 +1,10 @@
-// Ids that a tracker didn't give out, such as those from before a restart.
+// Ids that a tracker didn't give out, such as those from before a restart, or gave out for another
+// kind of thing.
 
 import json
 import lapse { PilotId, PrivilegeId, ReminderId, Tracker }
 import runs
-import ./club { Mail, Outbox, day, landings, mail, passengers, today }
+import ./club { Airfield, Mail, Outbox, day, flight_a, flight_b, landings, mail, passengers, today }
 
 with Mail = Outbox {}
 
@@ -62,5 +63,33 @@ test "a saved id works in its own tracker, but not after a restart" {
     saved = json.decode<PilotId>(json.encode(club.pilot))
     expect club.tracker.lapse_date(saved, club.privilege) succeeds
     expect restarted.tracker.lapse_date(saved, restarted.privilege) fails :unknown_pilot
+  })
+}
+
+test "a saved id that's read back as another kind removes nothing" {
+  runs.keeping(() => {
+    var club = Airfield.new()
+    ann = club.enroll("Ann")
+    bo = club.enroll("Bo")
+    flight_c = lapse.Flight { reference: "C", entries: [landings("2026-11-01", 3)] }
+    expect club.send(ann, [flight_a(), flight_b(3)]) == [] and club.send(bo, [flight_c]) == []
+    pilot = json.encode(ann)
+    privilege = json.encode(club.passengers)
+    reminder = json.encode(club.tracker.pending()[1].reminder)
+
+    for saved in [pilot, reminder] {
+      expect not club.tracker.remove_privilege(json.decode<PrivilegeId>(saved))
+    }
+
+    for saved in [privilege, reminder] {
+      expect not club.tracker.remove_pilot(json.decode<PilotId>(saved))
+    }
+
+    for saved in [pilot, privilege] {
+      expect not club.tracker.remove_reminder(json.decode<ReminderId>(saved))
+    }
+
+    expect club.set_for(ann) == [day("2027-03-19")] and club.set_for(bo) == [day("2027-01-16")]
+    expect club.lapse_date(json.decode<PilotId>(pilot)) == day("2027-04-02")
   })
 }
