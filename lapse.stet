@@ -267,6 +267,35 @@ spec fn Tracker.has_reminder(self, reminder: ReminderId) -> Bool {
   reminder.stamp == @stamp and @reminders.has(reminder.key)
 }
 
+// What a format writes for an id, with nothing left of its type.
+spec fn Stamped.saved(self) -> (Int, u64) { (@stand_in().0, @stand_in().1.number()) }
+
+// Ids of different kinds are never saved alike, so one that's read back as another kind finds
+// nothing. The trackers may be the same one, at different times.
+pub proof fn kinds_are_saved_apart(one: Tracker, other: Tracker) {
+  claim every pilot: PilotId {
+    every privilege: PrivilegeId {
+      if one.has_pilot(pilot) and other.has_privilege(privilege) {
+        pilot.saved() != privilege.saved()
+      }
+    }
+  }
+
+  claim every pilot: PilotId {
+    every reminder: ReminderId {
+      if one.has_pilot(pilot) and other.has_reminder(reminder) { pilot.saved() != reminder.saved() }
+    }
+  }
+
+  claim every privilege: PrivilegeId {
+    every reminder: ReminderId {
+      if one.has_privilege(privilege) and other.has_reminder(reminder) {
+        privilege.saved() != reminder.saved()
+      }
+    }
+  }
+}
+
 // These three are true if a key finds just what it did in `was`, which may be nothing.
 spec fn Tracker.keeps_pilot(self, was: Tracker, key: Id<Pilot>) -> Bool {
   identical(@pilots.get(key), was.pilots.get(key))
