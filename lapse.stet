@@ -21,12 +21,20 @@ pub type Window = currency.Window
 pub type Requirement = currency.Requirement
 pub type Privilege = currency.Privilege
 
-// Every tracker gives out the same keys, so an id also has the stamp of the one that it came from.
-// It finds nothing in any other, or once what it names is removed.
+type Kind = pilot | privilege | reminder
+
+// With this many trackers, every stamp is still small enough to survive as a number in JSON.
+const tracker_numbers = 1 << 51
+
+type TrackerNumber = Int where 0 <= it < tracker_numbers
+
+// Every tracker gives out the same keys for every kind, and a saved id has no type. So an id also
+// has a stamp, which stands for its tracker and its kind. It finds nothing in any other tracker, as
+// any other kind, or once what it names is removed.
 pub data Stamped<T> { stamp: Int, key: Id<T> }
 
 Stamped<T> is Shown {
-  fn text(self) -> Text { "{@key} of tracker {@stamp}" }
+  fn text(self) -> Text { "{@key} of tracker {@stamp / Kind.all.size}" }
 }
 
 pub Stamped<T> is StandIn {
@@ -154,7 +162,7 @@ Refusal is Shown {
 // One operator's pilots, privileges and reminders. It can't be copied, since a copy would send the
 // same notices again, miss later entries and give out the same ids.
 pub unique type Tracker {
-  stamp: Int,
+  number: TrackerNumber,
   pilots: IdMap<Pilot> = IdMap.new(),
   privileges: IdMap<Privilege> = IdMap.new(),
   reminders: IdMap<Reminder> = IdMap.new(),
@@ -214,8 +222,8 @@ pub unique type Tracker {
     }
   }
 
-  // The stamp never changes, or the ids that were given out would stop working.
-  claim every pub method { @stamp == old @stamp }
+  // The number never changes, or the ids that were given out would stop working.
+  claim every pub method { @number == old @number }
 
   // Two notices in a row from one reminder never name the same date. It never fires for its
   // `fired_for`, which only `fire_due` changes, and then to the date in a notice that got through.
@@ -256,15 +264,15 @@ pub unique type Tracker {
   }
 
 spec fn Tracker.has_pilot(self, pilot: PilotId) -> Bool {
-  pilot.stamp == @stamp and @pilots.has(pilot.key)
+  pilot.stamp == @stamp(:pilot) and @pilots.has(pilot.key)
 }
 
 spec fn Tracker.has_privilege(self, privilege: PrivilegeId) -> Bool {
-  privilege.stamp == @stamp and @privileges.has(privilege.key)
+  privilege.stamp == @stamp(:privilege) and @privileges.has(privilege.key)
 }
 
 spec fn Tracker.has_reminder(self, reminder: ReminderId) -> Bool {
-  reminder.stamp == @stamp and @reminders.has(reminder.key)
+  reminder.stamp == @stamp(:reminder) and @reminders.has(reminder.key)
 }
 
 // What a format writes for an id, with nothing left of its type.
@@ -330,20 +338,23 @@ spec fn Tracker.changed_only_logbooks(self, was: Tracker, pilots: [Id<Pilot>]) -
     }
 }
 
-// The stamp is random, since nothing else tells a tracker from the one before a restart. It's
-// small enough to survive as a number in JSON.
+// Its number is random, since nothing else tells a tracker from the one before a restart.
 pub fn Tracker.new() -> Tracker uses Random {
   claim never panics
   claim result.pilots.size() == 0 and result.privileges.size() == 0 and result.reminders.size() == 0
 
-  Tracker { stamp: clock.random_id(1 << 53) }
+  Tracker { number: clock.random_id(tracker_numbers) }
 }
 
-fn Tracker.stamped<T>(self, key: Id<T>) -> Stamped<T> { Stamped { stamp: @stamp, key } }
+fn Tracker.stamp(self, kind: Kind) -> Int { @number * Kind.all.size + Int(kind) }
 
-// Returns an id's key, or none unless this tracker gave it out and still has it in `map`.
-fn Tracker.find<T>(self, map: IdMap<T>, id: Stamped<T>) -> Id<T>? {
-  if id.stamp == @stamp and map.has(id.key) { id.key } else { none }
+fn Tracker.stamped<T>(self, kind: Kind, key: Id<T>) -> Stamped<T> {
+  Stamped { stamp: @stamp(kind), key }
+}
+
+// Returns an id's key, or none unless this tracker gave it out as that kind and `map` still has it.
+fn Tracker.find<T>(self, kind: Kind, map: IdMap<T>, id: Stamped<T>) -> Id<T>? {
+  if id.stamp == @stamp(kind) and map.has(id.key) { id.key } else { none }
 }
 
 // Registers a pilot with an empty logbook. Two pilots may have the same name.
@@ -356,7 +367,7 @@ pub fn Tracker.add_pilot(edit self, take name: Text) -> PilotId {
   claim identical(self, Tracker { ..old self, pilots: @pilots })
 
   key = @pilots.add(Pilot { name })
-  @stamped(key)
+  @stamped(:pilot, key)
 }
 
 // Registers a privilege for all pilots. Entries that were logged earlier count toward it too.
@@ -368,7 +379,7 @@ pub fn Tracker.add_privilege(edit self, take privilege: Privilege) -> PrivilegeI
   claim identical(self, Tracker { ..old self, privileges: @privileges })
 
   key = @privileges.add(privilege)
-  @stamped(key)
+  @stamped(:privilege, key)
 }
 
 // Adds entries of any past dates, or today's, to a pilot's logbook, and moves that pilot's
@@ -410,7 +421,7 @@ pub fn Tracker.log(edit self, pilot: PilotId, entries: [Entry], today: Date) fai
     }
   }
 
-  pilot_key = @find(@pilots, pilot) else fail :unknown_pilot
+  pilot_key = @find(:pilot, @pilots, pilot) else fail :unknown_pilot
   refuse_future(entries, today)
   edit logbook = @pilots.at(pilot_key).logbook
   logbook.add_entries(entries)
@@ -445,7 +456,7 @@ pub fn Tracker.log_flights(edit self, pilot: PilotId, flights: [Flight], today: 
       }
   }
 
-  pilot_key = @find(@pilots, pilot) else fail :unknown_pilot
+  pilot_key = @find(:pilot, @pilots, pilot) else fail :unknown_pilot
   refuse_invalid(flights, today)
   if flights.first_where(flight => flight.is_marked_with_entries()) is some(flight) {
     fail :marked_with_entries(flight.reference)
@@ -515,7 +526,7 @@ pub fn Tracker.correct_flight(
     }
   }
 
-  pilot_key = @find(@pilots, pilot) else fail :unknown_pilot
+  pilot_key = @find(:pilot, @pilots, pilot) else fail :unknown_pilot
   refuse_invalid([flight], today)
   refuse_unowned(@pilots.at(pilot_key).logbook, flight.reference)
   if flight.has_moved_away { fail :marked_by_correction(flight.reference) }
@@ -637,8 +648,8 @@ pub fn Tracker.move_flight(
     }
   }
 
-  from_key = @find(@pilots, from) else fail :unknown_pilot
-  to_key = @find(@pilots, to) else fail :unknown_pilot
+  from_key = @find(:pilot, @pilots, from) else fail :unknown_pilot
+  to_key = @find(:pilot, @pilots, to) else fail :unknown_pilot
   if from_key == to_key { fail :same_pilot }
   if reference.is_empty() { fail :empty_reference }
   refuse_unowned(@pilots.at(from_key).logbook, reference)
@@ -713,7 +724,11 @@ fn Tracker.changes(self, before: [LapseDate?], after: [LapseDate?]) -> List<Laps
     }
 
     if before[at] != after[at] {
-      changes.push(LapseChange { privilege: @stamped(key), before: before[at], after: after[at] })
+      changes.push(LapseChange {
+        privilege: @stamped(:privilege, key),
+        before: before[at],
+        after: after[at],
+      })
     }
   }
 
@@ -727,7 +742,7 @@ pub fn Tracker.flights(self, pilot: PilotId) -> List<Flight> fails Refusal {
   claim succeeds == @has_pilot(pilot)
   claim if succeeds { @pilots.at(pilot.key).logbook.is_listed_as(result) }
 
-  pilot_key = @find(@pilots, pilot) else fail :unknown_pilot
+  pilot_key = @find(:pilot, @pilots, pilot) else fail :unknown_pilot
   @pilots.at(pilot_key).logbook.list_flights()
 }
 
@@ -816,8 +831,8 @@ pub fn Tracker.lapse_date(self, pilot: PilotId, privilege: PrivilegeId) -> Lapse
     result == @pilots.at(pilot.key).logbook.lapse_date(@privileges.at(privilege.key))
   }
 
-  pilot_key = @find(@pilots, pilot) else fail :unknown_pilot
-  privilege_key = @find(@privileges, privilege) else fail :unknown_privilege
+  pilot_key = @find(:pilot, @pilots, pilot) else fail :unknown_pilot
+  privilege_key = @find(:privilege, @privileges, privilege) else fail :unknown_privilege
   @pilots.at(pilot_key).logbook.lapse_date(@privileges.at(privilege_key))
 }
 
@@ -855,7 +870,7 @@ pub fn Tracker.add_reminder(
   reminder = @reminders.add(Reminder { lead, notify, lapse_date, fired_for })
   @by_pilot.put(pilot.key, reminder)
   @by_privilege.put(privilege.key, reminder)
-  @stamped(reminder)
+  @stamped(:reminder, reminder)
 }
 
 // True if this names a reminder and its owners, and the day that's its lead before the lapse.
@@ -909,9 +924,9 @@ pub fn Tracker.pending(self) -> List<Pending> {
     pilot = @by_pilot.owner_of(reminder) else panic("every reminder has a pilot")
     privilege = @by_privilege.owner_of(reminder) else panic("every reminder has a privilege")
     pending.push(Pending {
-      reminder: @stamped(reminder),
-      pilot: @stamped(pilot),
-      privilege: @stamped(privilege),
+      reminder: @stamped(:reminder, reminder),
+      pilot: @stamped(:pilot, pilot),
+      privilege: @stamped(:privilege, privilege),
       fires_on,
     })
   }
@@ -1100,7 +1115,7 @@ pub fn Tracker.remove_reminder(edit self, reminder: ReminderId) -> Bool {
   claim every other: Id<Reminder> { other == reminder.key or @keeps_reminder(old self, other) }
   claim identical(@pilots, old @pilots) and identical(@privileges, old @privileges)
 
-  key = @find(@reminders, reminder) else return false
+  key = @find(:reminder, @reminders, reminder) else return false
   @drop_reminder(key)
   true
 }
@@ -1124,7 +1139,7 @@ pub fn Tracker.remove_pilot(edit self, pilot: PilotId) -> Bool {
     if is_owned { not @reminders.has(reminder) } else { @keeps_reminder(old self, reminder) }
   }
 
-  key = @find(@pilots, pilot) else return false
+  key = @find(:pilot, @pilots, pilot) else return false
   while @by_pilot.members_of(key).last() is some(reminder) {
     decreases @by_pilot.members_of(key).size
     invariant every other: Id<Reminder> {
@@ -1153,7 +1168,7 @@ pub fn Tracker.remove_privilege(edit self, privilege: PrivilegeId) -> Bool {
     if is_owned { not @reminders.has(reminder) } else { @keeps_reminder(old self, reminder) }
   }
 
-  key = @find(@privileges, privilege) else return false
+  key = @find(:privilege, @privileges, privilege) else return false
   while @by_privilege.members_of(key).last() is some(reminder) {
     decreases @by_privilege.members_of(key).size
     invariant every other: Id<Reminder> {

@@ -93,3 +93,20 @@ test "a saved id that's read back as another kind removes nothing" {
     expect club.lapse_date(json.decode<PilotId>(pilot)) == day("2027-04-02")
   })
 }
+
+test "an id of each kind works when it's read back as its own" {
+  runs.keeping(() => {
+    var club = Club.new("Ann")
+    expect club.tracker.remove_reminder(json.decode<ReminderId>(json.encode(club.reminder)))
+    expect club.tracker.remove_privilege(json.decode<PrivilegeId>(json.encode(club.privilege)))
+    expect club.tracker.remove_pilot(json.decode<PilotId>(json.encode(club.pilot)))
+  })
+}
+
+// A club may have it in a saved notice, which it needs for `fired_for`.
+test "an id that was saved before stamps had kinds still loads, and finds nothing" {
+  runs.keeping(() => {
+    saved = json.decode<PilotId>("[8096475363808441,[0,0]]")
+    expect Club.new("Ann").tracker.flights(saved) fails :unknown_pilot
+  })
+}
