@@ -222,6 +222,12 @@ pub unique type Tracker {
     }
   }
 
+  // Working out a lapse date reads the whole logbook, so a call that changes nothing doesn't do it,
+  // unless that's what it was asked for.
+  claim every pub method except [lapse_date] {
+    if identical(self, old self) { Logbook.lapse_date never called }
+  }
+
   // The number never changes, or the ids that were given out would stop working.
   claim every pub method { @number == old @number }
 

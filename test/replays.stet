@@ -70,4 +70,24 @@ fn replay_in_any_order() {
   club.check_lapse_date()
 }
 
-fn main() { runs.keeping(() => replay_in_any_order()) }
+// These wouldn't end in time if they read or copied the logbook, for any purpose.
+fn change_nothing_in_a_long_logbook() {
+  flights = List.filled_by(100_000, n => flight(n + 1))
+  var club = Club.new(flights)
+  check_time("resends", n => check("a resend", club.send([flights[n * 10]]).is_empty()))
+  check_time("disputes", n => check("a dispute", club.send([flight(n * 10 + 1, 2)]).size == 1))
+  check_time("calls with no flights", _ => check("no flights", club.send([]).is_empty()))
+  check_time("calls with no entries", _ => club.tracker.log(club.cy, [], today))
+  check_time("corrections to the same entries", n => {
+    check("a correction", club.tracker.correct_flight(club.cy, flights[n * 10], today).is_empty())
+  })
+
+  club.check_lapse_date()
+}
+
+fn main() {
+  runs.keeping(() => {
+    replay_in_any_order()
+    change_nothing_in_a_long_logbook()
+  })
+}
