@@ -22,6 +22,7 @@ None.
 16. After a flight has moved away, nothing but a move to that pilot gives them entries under its reference, even after a restart that begins with their saved list.
 17. A move never takes the place of a flight that the second pilot could still correct.
 18. An id only ever finds the thing that it was given out for, even if it's saved and read back as another kind.
+19. The time of a logging call that adds nothing doesn't grow with the logbook. Nor does that of a correction to the same entries, in the same order.
 
 ## Other rules
 - A reminder stays registered after it fires. An entry, a correction or a moved flight that changes the lapse date sets it again, unless that's the date in its last notice. If its new day has already come, it fires at the next `fire_due`. That goes for a late entry that only lengthens currency in the past, too.

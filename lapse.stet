@@ -389,8 +389,8 @@ pub fn Tracker.add_privilege(edit self, take privilege: Privilege) -> PrivilegeI
 }
 
 // Adds entries of any past dates, or today's, to a pilot's logbook, and moves that pilot's
-// reminders to match. They have no reference, so they can't be corrected. Each call reads the whole
-// logbook, so pass a long history in one.
+// reminders to match. They have no reference, so they can't be corrected. Adding any reads the
+// whole logbook, so pass a long history in one call.
 pub fn Tracker.log(edit self, pilot: PilotId, entries: [Entry], today: Date) fails Refusal {
   claim never panics
   claim succeeds == ((old self).has_pilot(pilot) and entries.all(entry => entry.date <= today))
@@ -429,6 +429,7 @@ pub fn Tracker.log(edit self, pilot: PilotId, entries: [Entry], today: Date) fai
 
   pilot_key = @find(:pilot, @pilots, pilot) else fail :unknown_pilot
   refuse_future(entries, today)
+  if entries.is_empty() { return }
   edit logbook = @pilots.at(pilot_key).logbook
   logbook.add_entries(entries)
   affected = @by_pilot.members_of(pilot_key)
@@ -469,7 +470,9 @@ pub fn Tracker.log_flights(edit self, pilot: PilotId, flights: [Flight], today: 
   }
 
   edit logbook = @pilots.at(pilot_key).logbook
+  held = logbook.flights.size
   disputed = logbook.add_flights(flights)
+  if logbook.flights.size == held { return disputed }
   affected = @by_pilot.members_of(pilot_key)
   move_reminders(edit @reminders, affected, @by_privilege, @privileges, logbook)
   disputed
@@ -536,6 +539,7 @@ pub fn Tracker.correct_flight(
   refuse_invalid([flight], today)
   refuse_unowned(@pilots.at(pilot_key).logbook, flight.reference)
   if flight.has_moved_away { fail :marked_by_correction(flight.reference) }
+  if @pilots.at(pilot_key).logbook.flights[flight.reference] == flight.entries { return [] }
   @correct(pilot_key, flight)
 }
 
