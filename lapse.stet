@@ -23,7 +23,7 @@ pub type Privilege = currency.Privilege
 
 type Kind = pilot | privilege | reminder
 
-// With this many trackers, every stamp is still small enough to survive as a number in JSON.
+// This leaves room in a stamp for the kind.
 const tracker_numbers = 1 << 51
 
 type TrackerNumber = Int where 0 <= it < tracker_numbers
@@ -352,7 +352,13 @@ pub fn Tracker.new() -> Tracker uses Random {
   Tracker { number: clock.random_id(tracker_numbers) }
 }
 
-fn Tracker.stamp(self, kind: Kind) -> Int { @number * Kind.all.size + Int(kind) }
+fn Tracker.stamp(self, kind: Kind) -> Int {
+  // Trackers with different numbers share no stamp, and no reader of JSON rounds one.
+  claim result / Kind.all.size == @number
+  claim 0 <= result < 1 << 53
+
+  @number * Kind.all.size + Int(kind)
+}
 
 fn Tracker.stamped<T>(self, kind: Kind, key: Id<T>) -> Stamped<T> {
   Stamped { stamp: @stamp(kind), key }

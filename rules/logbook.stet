@@ -219,6 +219,10 @@ pub proof fn listing_restores(saved: Logbook, empty: Logbook, restored: Logbook,
   require saved.is_listed_as(list), empty.flights.is_empty(), restored.has_added(empty, list)
 
   claim restored.is_listed_as(list)
+  claim every reference: Text {
+    restored.moved_away.has(reference) == saved.moved_away.has(reference)
+  }
+
   claim every reference: Text { not restored.disputes(list, reference) }
 
   restores_first(empty, restored, list, list.size)
