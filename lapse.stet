@@ -481,6 +481,12 @@ pub fn Tracker.log_flights(edit self, pilot: PilotId, flights: [Flight], today: 
   if logbook.flights.size == held { return disputed }
   affected = @by_pilot.members_of(pilot_key)
   move_reminders(edit @reminders, affected, @by_privilege, @privileges, logbook)
+  prove every key: Id<Reminder> {
+    if (old @reminders).get(key) is some(was) {
+      currency.is_no_earlier(@reminders.at(key).lapse_date, was.lapse_date)
+    }
+  }
+
   disputed
 }
 
