@@ -1,7 +1,7 @@
 # Notes
 
 ## Open questions
-None.
+1. **Should a resend be reported if only its `has_moved_away` differs?** The ticket doesn't say, so only entries are compared, as before. It matters if a restart logs a withdrawn B before the saved list that has B as moved away: the mark is then dropped with no report, and B can be corrected for that pilot again.
 
 ## Rules that must always hold
 1. A privilege's lapse date comes from the qualifying entries alone, whatever order they arrived in.

@@ -42,7 +42,7 @@ fn main() {
 | `log_flights(pilot, flights, today)` | Adds the flights whose references are new to that pilot. Returns the references that were sent with entries other than those held, for someone to look into. |
 | `correct_flight(pilot, flight, today)` | Replaces all the entries of the flight with that reference. Returns a `LapseChange { privilege, before, after }` for each privilege whose lapse date changed. |
 | `move_flight(from, reference, to)` | Moves a flight to the end of another pilot's flights. Returns a `PilotLapseChange { pilot, privilege, before, after }` for each lapse date that changed for either. |
-| `flights(pilot)` | Lists the flights as they stand, withdrawn ones included, in the order that they were first logged or moved there. |
+| `flights(pilot)` | Lists the flights as they stand, in the order that they were first logged or moved there. That includes those that are withdrawn or have moved away. |
 | `log(pilot, entries, today)` | Adds entries with no reference, in any order. They count each time that they're logged, and can't be corrected or moved. |
 | `fire_due(today)` | Calls the actions that are due or overdue, earliest first. |
 | `lapse_date(pilot, privilege)` | Returns the day after the last one on which the pilot is current, or none if they never were. |
@@ -50,14 +50,18 @@ fn main() {
 | `remove_pilot(id)`, `remove_privilege(id)`, `remove_reminder(id)` | Removes one, along with any reminders and flights that belong to it. |
 
 - **Privileges.** A pilot is current on a day when all of a privilege's requirements are met on that day. Each is a count of activities within `:days(n)` or `:calendar_months(n)`. An entry counts from its own date until its window ends, whenever it was logged.
-- **Flights.** A flight is a reference that you choose, and its entries. One with no entries is withdrawn, and a later correction can restore it. A resend changes nothing, so it never undoes a correction. A call is refused whole if a reference is empty or an entry is dated after today, and so is a correction to a reference that the pilot doesn't have.
+- **Flights.** A flight is a reference that you choose, and its entries. One with no entries is withdrawn, unless it has moved away, and a later correction can restore it. A resend changes nothing, so it never undoes a correction. A call that adds no flight takes no longer for a long logbook, so you can replay flights one to a call. A call is refused whole if a reference is empty, an entry is dated after today, or a flight with entries is marked as moved away. So is a correction to a reference that the pilot doesn't have, or one that sets that mark.
 - **Corrections** can move a lapse date earlier or take it away, and reminders follow at once. If a notice's date is earlier than that reminder's last one, its `replaces` has the date that the pilot was told before. Read what `correct_flight` returns, since no notice is sent if the privilege has no reminder, has no lapse date any more, or is back at the date that the pilot was last told.
-- **Moves.** For the first pilot a move is a correction, so read what it returns too. They keep the reference as a withdrawn flight, so a resend for them is reported and doesn't count. From then on, correct or move the flight under the second pilot. Under the first, a correction is accepted and makes the flight count for both, and a move to a third pilot passes on an empty flight. A move is refused if the pilots are the same, the first has no such flight, or the second already has entries under that reference. A withdrawn flight with that reference is replaced, so you can move a flight back.
+- **Moves.** For the first pilot a move is a correction, so read what it returns too. The flight stays in their list with no entries and `has_moved_away: true`. A resend for them doesn't count, and is reported if it has entries. Correcting, withdrawing or moving it under them is refused with `:moved_away`, until it's moved back. A move is also refused if the pilots are the same, the first has no such flight, or the second has that reference, even withdrawn, unless it has moved away from them.
 - **Time.** The package reads no clock. Call `fire_due` at least once a day with your local date, after logging the entries that have arrived. That date isn't checked: one that's too late sends notices early, and they aren't sent again on the right day.
 - **Actions** may use ports and wait. Put any `with` that they need outside `runs.keeping`. One that doesn't get through should `fail lapse.NotSent { reason: "…" }`. It then stays pending, the others still fire, and `fire_due` fails with `Undelivered`, which lists them. They run one at a time, so give each its own time limit: one that hangs or panics holds up all those after it.
-- **Restarts.** A tracker isn't saved, and tasks can't share one. Rebuild it from your own records, and pass `add_reminder` the `lapse_date` of that reminder's last notice as `fired_for`, or the notice is sent again. Save what `flights` lists, and log that first, before any resends, so that corrections, withdrawals and moves still stand. After a move, save both pilots' lists together. Entries with no reference aren't in that list. Log the whole history before the first `fire_due`, in as few calls as you can, since every call reads the pilot's whole logbook.
-- **Ids** only work in the tracker that gave them out, so after a restart, use the new ones. Any other tracker refuses them as unknown. It can tell because each draws a random stamp, and the chance that two draw the same one is 1 in 2^53.
+- **Restarts.** A tracker isn't saved, and tasks can't share one. Rebuild it from your own records, and pass `add_reminder` the `lapse_date` of that reminder's last notice as `fired_for`, or the notice is sent again. Save what `flights` lists, and log that first, before any resends, so that corrections, withdrawals and moves still stand. After a move, save both pilots' lists together. Entries with no reference aren't in that list. Log the whole history before the first `fire_due`, in as few calls as you can, since every call that adds to a logbook reads all of it. A list that was saved before flights had `has_moved_away` still loads, and its empty flights count as withdrawn.
+- **Ids** only work in the tracker that gave them out, so after a restart, use the new ones. Any other tracker refuses them as unknown. It can tell because each draws a random number, and the chance that two draw the same one is 1 in 2^51. An id that's saved, and read back as another kind, is refused as unknown too.
 - **A tracker can't be copied,** since both would send the same notices. Pass it with `edit`, and reach one in a record or a list with `edit tracker = club.tracker`.
+
+## Limits
+- A correction or a move reports lapse dates alone. It doesn't report past days of currency that were lost while the lapse date stayed the same.
+- If a flight is moved and its new pilot is then removed, the first pilot can only get it back under a new reference.
 
 ## What's proved
 **Lapse dates**
@@ -70,9 +74,11 @@ fn main() {
 - `correct_flight` replaces one flight's entries. It returns exactly the privileges whose lapse dates changed, each once, with the right dates before and after.
 - `log` adds its entries and leaves the flights alone.
 - Logging or correcting changes one pilot's logbook, moves that pilot's reminders, and changes nothing else.
-- `move_flight` leaves the flight withdrawn for the first pilot, and puts its entries at the end of the second's flights, in place of any withdrawn one with that reference. The move itself loses or doubles no entry. It moves those two pilots' reminders, fires none, and changes nothing else.
+- `move_flight` marks the flight as moved away for the first pilot, and puts its entries at the end of the second's flights, in place of any with that reference that had moved away. It never replaces one that they could correct. The move itself loses or doubles no entry. It moves those two pilots' reminders, fires none, and changes nothing else.
 - `move_flight` returns exactly the lapse dates that changed, each once, with the right pilot, privilege and dates.
-- `flights` lists every flight as it stands, in the order that they were first logged or moved there. Logging that list for a pilot with no flights restores them.
+- A flight that has moved away from a pilot has no entries for them, and stays that way until a flight with its reference is moved to them.
+- `flights` lists every flight as it stands, in the order that they were first logged or moved there. Logging that list for a pilot with no flights restores them, along with which have moved away.
+- A call to log or correct that changes nothing works out no lapse date.
 
 **Reminders**
 - `pending` lists exactly the pending reminders, each once and earliest first. Each is set for its lead before the lapse date that the whole logbook gives.
@@ -86,19 +92,21 @@ fn main() {
 **Adding, removing and refusals**
 - Every reminder has a registered pilot and privilege. Removing either removes its reminders.
 - Adding a pilot, a privilege or a reminder stores what it was given, `fired_for` included, under an id that isn't in use. Adding or removing one changes nothing else.
+- A pilot's, a privilege's and a reminder's ids are never saved alike, so one that's read back as another kind finds nothing.
 - A call is refused exactly when one of these holds, and it then changes nothing:
-  - An id is unknown, as one with another tracker's stamp always is. A removal then returns false.
+  - An id is unknown, as one from a tracker with another number always is. A removal then returns false.
   - A reference is empty, or an entry is dated after today.
-  - The pilot has no flight with the reference to correct or move. A withdrawn or moved one still counts as theirs.
-  - A move is to the same pilot, or to one who has entries under that reference.
+  - The pilot has no flight with the reference to correct or move. A withdrawn one still counts as theirs, and one that has moved away doesn't.
+  - A flight is marked as moved away, and either has entries or is a correction.
+  - A move is to the same pilot, or to one who has that reference, unless it has moved away from them.
 - Given values that are in range, no call on a tracker panics, however long the logbook, except perhaps `fire_due`, which runs your actions.
 
 ## Where the proofs stop
-- "Counts once" is proved within one pilot's logbook, and not across the club. If two pilots have entries under one reference, both count, even after a move.
+- "Counts once" is proved within one pilot's logbook, and not across the club. If a flight is logged for two pilots, it counts for both.
 - The last step of firing, the two lines of `Reminder.fire`, is only tested: that it calls your action once with the notice, and passes on its failure. So is the rule that nothing else calls your action.
 - The proofs about `fire_due` hold when it returns or fails, so they don't say what's left after an action panics.
-- The proofs cover one tracker. That two trackers get different stamps, and that a restart with `fired_for` repeats no notice, is only tested.
-- Also only tested: which reason a refusal gives, the messages' words, and that a removed id is never given out again.
+- The proofs cover one tracker. That two trackers get different numbers, and that a restart with `fired_for` repeats no notice, is only tested.
+- Also only tested: which reason a refusal gives, the messages' words, how long a call takes, that saved ids and lists read back, and that a removed id is never given out again.
 - A value that's out of range panics in your own code, before the tracker can refuse it. That includes a count of 0, a negative lead, the year 27, and a privilege with no requirements. Check outside input with `Count.of`, `Days.of`, `Months.of` and `EntryDate.of`, which return none instead.
 
-The tests include random runs against a plain model that counts entries day by day, with late entries, resends, corrections, moves, failed actions, removals and restarts. test/many_flights.stet logs, resends and corrects a logbook of 100,000 flights, and moves a flight between two that long.
+The tests include random runs against a plain model that counts entries day by day, with late entries, resends, corrections, moves, failed actions, removals and restarts. test/many_flights.stet logs, resends and corrects a logbook of 100,000 flights, and moves a flight between two that long. test/replays.stet times calls that change nothing, on logbooks of 10,000 and 100,000 flights.
