@@ -1,28 +1,20 @@
 # Notes
 
-## Open questions
-1. **Should a resend be reported if only its `has_moved_away` differs?** The ticket doesn't say, so only entries are compared, as before. It matters if a restart logs a withdrawn B before the saved list that has B as moved away: the mark is then dropped with no report, and B can be corrected for that pilot again.
-
 ## Rules that must always hold
-1. A privilege's lapse date comes from the qualifying entries alone, whatever order they arrived in.
-2. Logging never moves a lapse date earlier or takes it away, with references or without. Only a correction can. In these notes, moving a flight counts as a correction for the pilot who had it, and not for the one who gets it.
-3. Every pending reminder is set for the present lapse date minus its lead, so a late entry, a correction or a moved flight moves it at once.
+In these rules, moving a flight counts as a correction for the pilot who had it, and not for the one who gets it.
+
+1. A lapse date comes from the qualifying entries alone, whatever order they arrived in. The pilot really was current on the day before it, and isn't on any day from it on. A pilot who has never been current has no lapse date, and is never reminded.
+2. Only a correction can move a lapse date earlier or take it away. Logging never does, with references or without.
+3. A reminder is pending exactly when there's a lapse date, and it differs from the one in the reminder's last delivered notice. It's then set for the present lapse date minus its lead. So one that's due isn't lost, and two notices in a row from it never name the same date. For a pilot with no corrections, it never fires twice for one date.
 4. Nobody is reminded about a privilege that's current beyond the reminder's lead.
-5. A reminder that's due isn't lost, and two notices in a row from it never name the same date. For a pilot with no corrections, it never fires twice for one lapse date.
-6. Every reminder belongs to a registered pilot and privilege, and removing either removes it.
-7. The pilot really was current on the day before the lapse date, and isn't on any day from it on.
-8. A pilot who has never been current has no lapse date, and is never reminded.
-9. An id that was removed, or that another tracker gave out, finds nothing and changes nothing.
-10. A tracker is never copied, since a copy would break rules 4, 5 and 9.
-11. A flight counts once, as last corrected, however often it's sent. Every lapse date is what it would be had the logbook been right from the start.
-12. A correction reports every lapse date that it changes, and touches no other flight or pilot.
-13. A reminder is pending exactly when there's a lapse date, and it differs from the one in the reminder's last delivered notice.
-14. A move happens whole or not at all. A refused one changes nothing.
-15. A move reports every lapse date that it changes, for both pilots, and changes nothing for anyone else.
-16. After a flight has moved away, nothing but a move to that pilot gives them entries under its reference, even after a restart that begins with their saved list.
-17. A move never takes the place of a flight that the second pilot could still correct.
-18. An id only ever finds the thing that it was given out for, even if it's saved and read back as another kind.
-19. The time of a logging call that adds nothing doesn't grow with the logbook. Nor does that of a correction to the same entries, in the same order.
+5. Every reminder belongs to a registered pilot and privilege, and removing either removes it.
+6. An id only ever finds the thing that it was given out for. It finds nothing and changes nothing once that's removed, in another tracker, or if it's saved and read back as another kind.
+7. A tracker is never copied, since a copy would break rules 3, 4 and 6.
+8. A flight counts once, as last corrected, however often it's sent. Every lapse date is what it would be had the logbook been right from the start.
+9. A correction or a move reports every lapse date that it changes, for each of its pilots, and touches no other flight or pilot.
+10. A move happens whole or not at all, and never takes the place of a flight that the second pilot could still correct.
+11. After a flight has moved away, nothing but a move to that pilot gives them entries under its reference, even after a restart that begins with their saved list.
+12. The time of a logging call that adds nothing doesn't grow with the logbook. Nor does that of a correction to the same entries, in the same order.
 
 ## Other rules
 - A reminder stays registered after it fires. An entry, a correction or a moved flight that changes the lapse date sets it again, unless that's the date in its last notice. If its new day has already come, it fires at the next `fire_due`. That goes for a late entry that only lengthens currency in the past, too.

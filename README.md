@@ -62,6 +62,7 @@ fn main() {
 ## Limits
 - A correction or a move reports lapse dates alone. It doesn't report past days of currency that were lost while the lapse date stayed the same.
 - If a flight is moved and its new pilot is then removed, the first pilot can only get it back under a new reference.
+- A resend that differs only in `has_moved_away` isn't reported, so log the saved list first after a restart. If a withdrawn flight gets there before the list that has it as moved away, the mark is dropped, and the flight can be corrected for that pilot again.
 
 ## What's proved
 **Lapse dates**
