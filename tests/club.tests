@@ -3,8 +3,8 @@
 import bytes { Bytes }
 import json { Json }
 import lapse {
-  Count, Entry, Flight, LapseChange, Notice, NotSent, PilotId, Privilege, PrivilegeId, Requirement,
-  Tracker,
+  Count, Entry, Flight, LapseChange, Notice, NotSent, PilotId, PilotLapseChange, Privilege,
+  PrivilegeId, Requirement, Tracker,
 }
 import time { Date }
 
@@ -16,9 +16,18 @@ pub fn landings(date: Str, count: Count) -> Entry {
   Entry { date: day(date), activity: "landing", count }
 }
 
+pub fn night_landings(date: Str, count: Count) -> Entry {
+  Entry { date: day(date), activity: "night landing", count }
+}
+
 pub fn passengers() -> Privilege {
   needed = Requirement { activities: ["landing", "night landing"], count: 3, window: :days(90) }
   Privilege { name: "passengers", requirements: [needed] }
+}
+
+pub fn night_passengers() -> Privilege {
+  needed = Requirement { activities: ["night landing"], count: 3, window: :days(90) }
+  Privilege { name: "night", requirements: [needed] }
 }
 
 pub port Mail {
@@ -36,6 +45,8 @@ pub Outbox is Mail {
   }
 }
 
+with Mail = Outbox {}
+
 pub fn mail(notice: Notice) fails NotSent {
   if not Mail.send(notice) { fail NotSent { reason: "mailbox full" } }
 }
@@ -46,6 +57,10 @@ pub fn flight_a() -> Flight {
 
 pub fn flight_b(count: Count) -> Flight {
   Flight { reference: "B", entries: [landings("2027-01-02", count)] }
+}
+
+pub fn flight_c() -> Flight {
+  Flight { reference: "C", entries: [landings("2026-11-01", 3)] }
 }
 
 pub fn withdrawn(reference: Str) -> Flight { Flight { reference, entries: [] } }
@@ -72,6 +87,16 @@ pub fn open_airfield() -> (Airfield, PilotId) {
   (airfield, ann)
 }
 
+// Ann has flights A and B, Bo has C, and Cy has none.
+pub fn three_pilots() -> (Airfield, PilotId, PilotId, PilotId) {
+  var (club, ann) = open_airfield()
+  bo = club.enroll("Bo")
+  cy = club.enroll("Cy")
+  expect club.send(ann, [flight_b(3)]) == [] and club.send(bo, [flight_c()]) == []
+  expect club.lapse_date(ann) == day("2027-04-02") and club.lapse_date(bo) == day("2027-01-30")
+  (club, ann, bo, cy)
+}
+
 pub fn Airfield.enroll(edit self, name: Str) -> PilotId {
   pilot = @tracker.add_pilot(name)
   _ = @tracker.add_reminder(pilot, @passengers, 14, mail)
@@ -84,6 +109,32 @@ pub fn Airfield.send(edit self, pilot: PilotId, flights: [Flight]) -> List<Text>
 
 pub fn Airfield.correct(edit self, pilot: PilotId, flight: Flight) -> List<LapseChange> {
   @tracker.correct_flight(pilot, flight, today)
+}
+
+// What a correction returns if it changes the lapse date for passengers alone.
+pub fn Airfield.corrected(self, before: Str?, after: Str?) -> List<LapseChange> {
+  [LapseChange { privilege: @passengers, before: before.map(day), after: after.map(day) }]
+}
+
+// Returns the changes in no order, and checks that none is repeated.
+pub fn Airfield.move_b(edit self, from: PilotId, to: PilotId) -> Set<PilotLapseChange> {
+  changes = @tracker.move_flight(from, "B", to)
+  expect Set.of(changes).size == changes.size
+  Set.of(changes)
+}
+
+// What a move returns for a change to one pilot's lapse date for passengers.
+pub fn Airfield.change(self, pilot: PilotId, before: Str?, after: Str?) -> PilotLapseChange {
+  PilotLapseChange { pilot, privilege: @passengers, before: before.map(day), after: after.map(day) }
+}
+
+// Returns the pilot, lapse date, days left and replaced date of each notice that one firing sends.
+pub fn Airfield.fire(edit self, date: Str) -> List<(PilotId, Date, Int, Date?)> {
+  earlier = Mail.sent.size
+  @tracker.fire_due(day(date))
+  Mail.sent[earlier..].map(notice => {
+    (notice.pilot, notice.lapse_date, notice.days_left, notice.replaces)
+  })
 }
 
 pub fn Airfield.lapse_date(self, pilot: PilotId) -> Date? {

@@ -1,34 +1,22 @@
 // Correcting and withdrawing flights.
 
-import lapse { Entry, Flight, LapseChange, PilotId, Privilege, Requirement, Tracker }
+import lapse { Flight, LapseChange, PilotId, Tracker }
 import runs
 import time { Date }
 import ./club {
-  Airfield, Mail, Outbox, day, flight_a, flight_b, landings, mail, open_airfield, passengers, today,
-  withdrawn,
+  Airfield, Mail, Outbox, day, flight_a, flight_b, landings, mail, night_landings, night_passengers,
+  open_airfield, passengers, today, withdrawn,
 }
 
 with Mail = Outbox {}
-
-// What a correction returns if it changes the lapse date for passengers alone.
-fn Airfield.moved(self, before: Str, after: Str) -> List<LapseChange> {
-  [LapseChange { privilege: @passengers, before: day(before), after: day(after) }]
-}
-
-// Returns the notices that one firing sends.
-fn Airfield.fire(edit self, date: Str) -> List<(Date, Int, Date?)> {
-  Mail.sent = []
-  @tracker.fire_due(day(date))
-  Mail.sent.map(notice => (notice.lapse_date, notice.days_left, notice.replaces))
-}
 
 test "a correction brings back a warning, and a resend doesn't undo it" {
   runs.keeping(() => {
     var (club, ann) = open_airfield()
     expect club.send(ann, [flight_b(3)]) == []
     expect club.fire("2027-01-07") == []
-    expect club.correct(ann, flight_b(1)) == club.moved("2027-04-02", "2027-01-18")
-    expect club.fire("2027-01-07") == [(day("2027-01-18"), 11, none)]
+    expect club.correct(ann, flight_b(1)) == club.corrected("2027-04-02", "2027-01-18")
+    expect club.fire("2027-01-07") == [(ann, day("2027-01-18"), 11, none)]
     expect club.send(ann, [flight_b(3)]) == ["B"]
     expect club.lapse_date(ann) == day("2027-01-18")
   })
@@ -37,9 +25,9 @@ test "a correction brings back a warning, and a resend doesn't undo it" {
 // Ann is warned of 2027-01-18, and then logs B, which is withdrawn.
 fn warn_and_withdraw() -> (Airfield, PilotId) {
   var (club, ann) = open_airfield()
-  expect club.fire("2027-01-04") == [(day("2027-01-18"), 14, none)]
+  expect club.fire("2027-01-04") == [(ann, day("2027-01-18"), 14, none)]
   expect club.send(ann, [flight_b(3)]) == []
-  expect club.correct(ann, withdrawn("B")) == club.moved("2027-04-02", "2027-01-18")
+  expect club.correct(ann, withdrawn("B")) == club.corrected("2027-04-02", "2027-01-18")
   (club, ann)
 }
 
@@ -47,7 +35,7 @@ test "a correction back to the date last told sets nothing, and a flight can be 
   runs.keeping(() => {
     var (club, ann) = warn_and_withdraw()
     expect club.tracker.pending() == []
-    expect club.correct(ann, flight_b(3)) == club.moved("2027-01-18", "2027-04-02")
+    expect club.correct(ann, flight_b(3)) == club.corrected("2027-01-18", "2027-04-02")
     expect club.set_for(ann) == [day("2027-03-19")]
   })
 }
@@ -55,12 +43,12 @@ test "a correction back to the date last told sets nothing, and a flight can be 
 test "a date is told again if another was told in between, even after the lapse" {
   runs.keeping(() => {
     var (club, ann) = open_airfield()
-    expect club.fire("2027-01-04") == [(day("2027-01-18"), 14, none)]
+    expect club.fire("2027-01-04") == [(ann, day("2027-01-18"), 14, none)]
     expect club.send(ann, [flight_b(3)]) == []
-    expect club.fire("2027-03-19") == [(day("2027-04-02"), 14, none)]
+    expect club.fire("2027-03-19") == [(ann, day("2027-04-02"), 14, none)]
     expect club.tracker.correct_flight(ann, withdrawn("B"), day("2027-03-20"))
-      == club.moved("2027-04-02", "2027-01-18")
-    expect club.fire("2027-03-20") == [(day("2027-01-18"), -61, day("2027-04-02"))]
+      == club.corrected("2027-04-02", "2027-01-18")
+    expect club.fire("2027-03-20") == [(ann, day("2027-01-18"), -61, day("2027-04-02"))]
     expect club.fire("2027-03-21") == []
   })
 }
@@ -69,16 +57,16 @@ test "a notice only replaces the date of one that got through" {
   runs.keeping(() => {
     var (club, ann) = open_airfield()
     expect club.send(ann, [flight_b(3)]) == []
-    expect club.fire("2027-03-19") == [(day("2027-04-02"), 14, none)]
+    expect club.fire("2027-03-19") == [(ann, day("2027-04-02"), 14, none)]
 
     Mail.unreachable = ["Ann"]
     earlier = Flight { reference: "B", entries: [landings("2026-12-01", 3)] }
-    expect club.correct(ann, earlier) == club.moved("2027-04-02", "2027-03-01")
+    expect club.correct(ann, earlier) == club.corrected("2027-04-02", "2027-03-01")
     expect club.fire("2027-03-20") fails lapse.Undelivered { .. }
 
     Mail.unreachable = []
-    expect club.correct(ann, withdrawn("B")) == club.moved("2027-03-01", "2027-01-18")
-    expect club.fire("2027-03-20") == [(day("2027-01-18"), -61, day("2027-04-02"))]
+    expect club.correct(ann, withdrawn("B")) == club.corrected("2027-03-01", "2027-01-18")
+    expect club.fire("2027-03-20") == [(ann, day("2027-01-18"), -61, day("2027-04-02"))]
   })
 }
 
@@ -90,21 +78,16 @@ test "the date that's handed over after a restart counts as the last notice's" {
     }
 
     lapse = day("2027-01-18")
-    expect club.fire("2027-01-03") == [(lapse, 15, day("2027-01-19")), (lapse, 15, none)]
+    expect club.fire("2027-01-03") == [(ann, lapse, 15, day("2027-01-19")), (ann, lapse, 15, none)]
   })
 }
 
 test "a correction reports lost currency, with a reminder or without" {
-  at_night = Requirement { activities: ["night landing"], count: 3, window: :days(90) }
   by_day = Flight { reference: "C", entries: [landings("2026-12-01", 3)] }
-  by_night = Flight {
-    ..by_day,
-    entries: [Entry { ..by_day.entries[0], activity: "night landing" }],
-  }
-
+  by_night = Flight { reference: "C", entries: [night_landings("2026-12-01", 3)] }
   runs.keeping(() => {
     var (club, ann) = open_airfield()
-    night = club.tracker.add_privilege(Privilege { name: "night", requirements: [at_night] })
+    night = club.tracker.add_privilege(night_passengers())
     cy = club.enroll("Cy")
     expect club.send(cy, [by_night]) == []
     lapse = day("2027-03-01")
@@ -131,9 +114,9 @@ test "a corrected flight counts together with entries that have no reference" {
     expect club.lapse_date(ann) == day("2027-03-01")
 
     earlier = Flight { reference: "B", entries: [landings("2026-11-15", 2)] }
-    expect club.correct(ann, earlier) == club.moved("2027-03-01", "2027-02-13")
+    expect club.correct(ann, earlier) == club.corrected("2027-03-01", "2027-02-13")
     expect club.set_for(ann) == [day("2027-01-30")]
-    expect club.correct(ann, withdrawn("B")) == club.moved("2027-02-13", "2027-01-18")
+    expect club.correct(ann, withdrawn("B")) == club.corrected("2027-02-13", "2027-01-18")
     expect club.correct(ann, withdrawn("B")) == []
   })
 }

@@ -3,7 +3,7 @@
 import lapse { Entry, Flight }
 import runs
 import time { Date }
-import ./club { Mail, Outbox, day, flight_a, flight_b, landings, open_airfield, today }
+import ./club { Mail, Outbox, day, flight_a, flight_b, landings, open_airfield, today, withdrawn }
 
 with Mail = Outbox {}
 
@@ -25,8 +25,7 @@ test "a resent flight counts once, and a reference belongs to one pilot" {
 test "a resend with other entries changes nothing, and is reported once" {
   runs.keeping(() => {
     var (club, ann) = open_airfield()
-    withdrawn = Flight { reference: "A", entries: [] }
-    sent = [flight_b(1), flight_b(3), withdrawn, flight_b(2), flight_b(1)]
+    sent = [flight_b(1), flight_b(3), withdrawn("A"), flight_b(2), flight_b(1)]
     expect club.send(ann, sent).sorted() == ["A", "B"]
     expect club.tracker.flights(ann) == [flight_a(), flight_b(1)]
     expect club.lapse_date(ann) == day("2027-01-18")
@@ -71,10 +70,9 @@ test "references are matched by exact spelling, and listed in the order first lo
 test "a flight that's first logged as withdrawn stays withdrawn" {
   runs.keeping(() => {
     var (club, ann) = open_airfield()
-    withdrawn = Flight { reference: "B", entries: [] }
-    expect club.send(ann, [withdrawn]) == []
+    expect club.send(ann, [withdrawn("B")]) == []
     expect club.send(ann, [flight_b(3)]) == ["B"]
-    expect club.tracker.flights(ann) == [flight_a(), withdrawn]
+    expect club.tracker.flights(ann) == [flight_a(), withdrawn("B")]
     expect club.lapse_date(ann) == day("2027-01-18")
   })
 }
@@ -92,7 +90,7 @@ test "entries with no reference count together with flights, and aren't listed" 
 test "a call with an empty reference or an entry in the future is refused whole" {
   runs.keeping(() => {
     var (club, ann) = open_airfield()
-    unnamed = Flight { reference: "", entries: [] }
+    unnamed = withdrawn("")
     expect club.send(ann, [flight_b(3), unnamed]) fails :empty_reference
 
     // A is a resend, so it wouldn't have been stored.

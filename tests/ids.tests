@@ -4,7 +4,7 @@
 import json
 import lapse { PilotId, PrivilegeId, ReminderId, Tracker }
 import runs
-import ./club { Airfield, Mail, Outbox, day, flight_a, flight_b, landings, mail, passengers, today }
+import ./club { Mail, Outbox, day, landings, mail, passengers, three_pilots, today }
 
 with Mail = Outbox {}
 
@@ -68,11 +68,7 @@ test "a saved id works in its own tracker, but not after a restart" {
 
 test "a saved id that's read back as another kind removes nothing" {
   runs.keeping(() => {
-    var club = Airfield.new()
-    ann = club.enroll("Ann")
-    bo = club.enroll("Bo")
-    flight_c = lapse.Flight { reference: "C", entries: [landings("2026-11-01", 3)] }
-    expect club.send(ann, [flight_a(), flight_b(3)]) == [] and club.send(bo, [flight_c]) == []
+    var (club, ann, bo, _) = three_pilots()
     pilot = json.encode(ann)
     privilege = json.encode(club.passengers)
     reminder = json.encode(club.tracker.pending()[1].reminder)

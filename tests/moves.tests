@@ -2,55 +2,14 @@
 
 import bytes
 import codec
-import lapse {
-  Entry, Flight, LapseChange, PilotId, PilotLapseChange, Privilege, Refusal, Requirement,
-}
+import lapse { Flight, PilotLapseChange, Refusal }
 import runs
-import time { Date }
 import ./club {
-  Airfield, Mail, Outbox, Saved, day, flight_a, flight_b, landings, moved_away, open_airfield,
-  today, withdrawn,
+  Airfield, Mail, Outbox, Saved, day, flight_a, flight_b, flight_c, landings, moved_away,
+  night_landings, night_passengers, open_airfield, three_pilots, today, withdrawn,
 }
 
 with Mail = Outbox {}
-
-fn flight_c() -> Flight {
-  Flight { reference: "C", entries: [landings("2026-11-01", 3)] }
-}
-
-// Ann has flights A and B, Bo has C, and Cy has none.
-fn three_pilots() -> (Airfield, PilotId, PilotId, PilotId) {
-  var (club, ann) = open_airfield()
-  bo = club.enroll("Bo")
-  cy = club.enroll("Cy")
-  expect club.send(ann, [flight_b(3)]) == [] and club.send(bo, [flight_c()]) == []
-  expect club.lapse_date(ann) == day("2027-04-02") and club.lapse_date(bo) == day("2027-01-30")
-  (club, ann, bo, cy)
-}
-
-// Returns the changes in no order, and checks that none is repeated.
-fn Airfield.move_b(edit self, from: PilotId, to: PilotId) -> Set<PilotLapseChange> {
-  changes = @tracker.move_flight(from, "B", to)
-  expect Set.of(changes).size == changes.size
-  Set.of(changes)
-}
-
-// A change to a pilot's lapse date for passengers.
-fn Airfield.change(self, pilot: PilotId, before: Str?, after: Str?) -> PilotLapseChange {
-  PilotLapseChange { pilot, privilege: @passengers, before: before.map(day), after: after.map(day) }
-}
-
-// What a correction returns if it changes the lapse date for passengers.
-fn Airfield.corrected(self, before: Str?, after: Str?) -> List<LapseChange> {
-  [LapseChange { privilege: @passengers, before: before.map(day), after: after.map(day) }]
-}
-
-// Returns the notices that one firing sends.
-fn Airfield.fire(edit self, date: Str) -> List<(PilotId, Date, Int, Date?)> {
-  Mail.sent = []
-  @tracker.fire_due(day(date))
-  Mail.sent.map(notice => (notice.pilot, notice.lapse_date, notice.days_left, notice.replaces))
-}
 
 test "a move reports both pilots' lapse dates, and their reminders follow" {
   runs.keeping(() => {
@@ -87,12 +46,10 @@ test "after a move, only the first pilot's notice replaces a date" {
 }
 
 test "a move reports privileges with no reminder, and leaves other pilots alone" {
-  at_night = Requirement { activities: ["night landing"], count: 3, window: :days(90) }
-  by_night = Entry { ..landings("2027-01-02", 3), activity: "night landing" }
   runs.keeping(() => {
     var (club, ann, bo, cy) = three_pilots()
-    night = club.tracker.add_privilege(Privilege { name: "night", requirements: [at_night] })
-    _ = club.correct(ann, Flight { reference: "B", entries: [by_night] })
+    night = club.tracker.add_privilege(night_passengers())
+    _ = club.correct(ann, Flight { reference: "B", entries: [night_landings("2027-01-02", 3)] })
     expect club.move_b(ann, cy) == Set.of([
       club.change(ann, "2027-04-02", "2027-01-18"),
       PilotLapseChange { pilot: ann, privilege: night, before: day("2027-04-02"), after: none },
