@@ -3,8 +3,8 @@
 import bytes { Bytes }
 import json { Json }
 import lapse {
-  Count, Entry, Flight, LapseChange, Notice, NotSent, PilotId, PilotLapseChange, Privilege,
-  PrivilegeId, Requirement, Tracker,
+  Count, Days, Entry, Flight, LapseChange, Notice, NotSent, PilotId, PilotLapseChange, Privilege,
+  PrivilegeId, ReminderId, Requirement, Tracker,
 }
 import time { Date }
 
@@ -69,7 +69,8 @@ pub fn moved_away(reference: Str) -> Flight {
   Flight { reference, entries: [], has_moved_away: true }
 }
 
-// A club whose pilots each have a reminder 14 days before their passenger currency lapses.
+// A club with one privilege, for passengers. Unless a test gives other leads, each pilot has a
+// reminder 14 days before it lapses.
 pub data Airfield { tracker: Tracker, passengers: PrivilegeId }
 
 pub fn Airfield.new() -> Airfield {
@@ -81,8 +82,7 @@ pub fn Airfield.new() -> Airfield {
 // Also returns Ann, who has flight A, and so lapses on 2027-01-18.
 pub fn open_airfield() -> (Airfield, PilotId) {
   var airfield = Airfield.new()
-  ann = airfield.enroll("Ann")
-  expect airfield.send(ann, [flight_a()]) == []
+  ann = airfield.enroll("Ann", [flight_a()])
   expect airfield.set_for(ann) == [day("2027-01-04")]
   (airfield, ann)
 }
@@ -90,17 +90,33 @@ pub fn open_airfield() -> (Airfield, PilotId) {
 // Ann has flights A and B, Bo has C, and Cy has none.
 pub fn three_pilots() -> (Airfield, PilotId, PilotId, PilotId) {
   var (club, ann) = open_airfield()
-  bo = club.enroll("Bo")
+  expect club.send(ann, [flight_b(3)]) == []
+  bo = club.enroll("Bo", [flight_c()])
   cy = club.enroll("Cy")
-  expect club.send(ann, [flight_b(3)]) == [] and club.send(bo, [flight_c()]) == []
   expect club.lapse_date(ann) == day("2027-04-02") and club.lapse_date(bo) == day("2027-01-30")
   (club, ann, bo, cy)
 }
 
-pub fn Airfield.enroll(edit self, name: Str) -> PilotId {
+// Adds a pilot who has a reminder for each lead, and then sends their flights.
+pub fn Airfield.enroll(
+  edit self,
+  name: Str,
+  flights: [Flight] = [],
+  leads: [Days] = [14],
+) -> PilotId {
   pilot = @tracker.add_pilot(name)
-  _ = @tracker.add_reminder(pilot, @passengers, 14, mail)
+  for lead in leads { _ = @remind(pilot, lead) }
+  expect @send(pilot, flights) == []
   pilot
+}
+
+pub fn Airfield.remind(
+  edit self,
+  pilot: PilotId,
+  lead: Days,
+  fired_for: Str? = none,
+) -> ReminderId {
+  @tracker.add_reminder(pilot, @passengers, lead, mail, fired_for.map(day))
 }
 
 pub fn Airfield.send(edit self, pilot: PilotId, flights: [Flight]) -> List<Text> {
@@ -154,7 +170,5 @@ pub fn Airfield.save(self, pilot: PilotId) -> Text {
 
 // Enrolls a pilot after a restart, and logs what was saved for them.
 pub fn Airfield.restore(edit self, name: Str, saved: Str) -> PilotId {
-  pilot = @enroll(name)
-  expect @send(pilot, json.decode<Saved>(saved).flights) == []
-  pilot
+  @enroll(name, json.decode<Saved>(saved).flights)
 }

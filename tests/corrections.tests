@@ -74,7 +74,7 @@ test "the date that's handed over after a restart counts as the last notice's" {
   runs.keeping(() => {
     var (club, ann) = open_airfield()
     for (lead, told) in [(20, "2027-01-19"), (19, "2027-01-18"), (18, "2027-01-17")] {
-      _ = club.tracker.add_reminder(ann, club.passengers, lead, mail, fired_for: day(told))
+      _ = club.remind(ann, lead, fired_for: told)
     }
 
     lapse = day("2027-01-18")

@@ -2,67 +2,58 @@
 // kind of thing.
 
 import json
-import lapse { PilotId, PrivilegeId, ReminderId, Tracker }
+import lapse { PilotId, PrivilegeId, ReminderId }
 import runs
-import ./club { Mail, Outbox, day, landings, mail, passengers, three_pilots, today }
+import ./club { Airfield, Mail, Outbox, day, landings, mail, open_airfield, three_pilots, today }
 
 with Mail = Outbox {}
 
-// A tracker with one of each, so that two of them give out their ids in the same order.
-type Club { tracker: Tracker, pilot: PilotId, privilege: PrivilegeId, reminder: ReminderId }
-
-fn Club.new(name: Str) -> Club {
-  var tracker = Tracker.new()
-  pilot = tracker.add_pilot(name)
-  privilege = tracker.add_privilege(passengers())
-  reminder = tracker.add_reminder(pilot, privilege, 14, mail)
-  Club { tracker, pilot, privilege, reminder }
-}
-
 test "landings under another tracker's id make nobody current" {
   runs.keeping(() => {
-    ann = Club.new("Ann")
-    var bo = Club.new("Bo")
-    expect bo.tracker.log(ann.pilot, [landings("2027-01-02", 3)], today) fails :unknown_pilot
-    expect bo.tracker.lapse_date(bo.pilot, bo.privilege) is none
+    (_, stranger) = open_airfield()
+    var club = Airfield.new()
+    bo = club.enroll("Bo")
+    expect club.tracker.log(stranger, [landings("2027-01-02", 3)], today) fails :unknown_pilot
+    expect club.lapse_date(bo) is none
   })
 }
 
 test "another tracker's ids find nothing, and remove nothing" {
   runs.keeping(() => {
-    ann = Club.new("Ann")
-    var bo = Club.new("Bo")
-    bo.tracker.log(bo.pilot, [landings("2026-10-20", 3)], today)
+    // The two give out their ids in the same order, so only the stamps differ.
+    (other, stranger) = open_airfield()
+    var (club, ann) = open_airfield()
+    reminder = club.tracker.pending()[0].reminder
 
-    expect bo.tracker.lapse_date(ann.pilot, bo.privilege) fails :unknown_pilot
-    expect bo.tracker.lapse_date(bo.pilot, ann.privilege) fails :unknown_privilege
-    expect bo.tracker.add_reminder(ann.pilot, bo.privilege, 30, mail) fails :unknown_pilot
-    expect bo.tracker.add_reminder(bo.pilot, ann.privilege, 30, mail) fails :unknown_privilege
-    expect not bo.tracker.remove_reminder(ann.reminder)
-    expect not bo.tracker.remove_pilot(ann.pilot)
-    expect not bo.tracker.remove_privilege(ann.privilege)
+    expect club.lapse_date(stranger) fails :unknown_pilot
+    expect club.tracker.lapse_date(ann, other.passengers) fails :unknown_privilege
+    expect club.remind(stranger, 30) fails :unknown_pilot
+    expect club.tracker.add_reminder(ann, other.passengers, 30, mail) fails :unknown_privilege
+    expect not club.tracker.remove_reminder(other.tracker.pending()[0].reminder)
+    expect not club.tracker.remove_pilot(stranger)
+    expect not club.tracker.remove_privilege(other.passengers)
 
-    bo.tracker.fire_due(today)
+    club.tracker.fire_due(today)
     expect Mail.sent.map(notice => (notice.reminder, notice.lapse_date))
-      == [(bo.reminder, day("2027-01-18"))]
+      == [(reminder, day("2027-01-18"))]
   })
 }
 
 test "ids from two trackers differ, and print differently" {
   runs.keeping(() => {
-    one = Club.new("Ann").pilot
-    other = Club.new("Ann").pilot
+    (_, one) = open_airfield()
+    (_, other) = open_airfield()
     expect one != other and "{one}" != "{other}"
   })
 }
 
 test "a saved id works in its own tracker, but not after a restart" {
   runs.keeping(() => {
-    club = Club.new("Ann")
-    restarted = Club.new("Ann")
-    saved = json.decode<PilotId>(json.encode(club.pilot))
-    expect club.tracker.lapse_date(saved, club.privilege) succeeds
-    expect restarted.tracker.lapse_date(saved, restarted.privilege) fails :unknown_pilot
+    (club, ann) = open_airfield()
+    (restarted, _) = open_airfield()
+    saved = json.decode<PilotId>(json.encode(ann))
+    expect club.lapse_date(saved) succeeds
+    expect restarted.lapse_date(saved) fails :unknown_pilot
   })
 }
 
@@ -92,10 +83,11 @@ test "a saved id that's read back as another kind removes nothing" {
 
 test "an id of each kind works when it's read back as its own" {
   runs.keeping(() => {
-    var club = Club.new("Ann")
-    expect club.tracker.remove_reminder(json.decode<ReminderId>(json.encode(club.reminder)))
-    expect club.tracker.remove_privilege(json.decode<PrivilegeId>(json.encode(club.privilege)))
-    expect club.tracker.remove_pilot(json.decode<PilotId>(json.encode(club.pilot)))
+    var (club, ann) = open_airfield()
+    reminder = club.tracker.pending()[0].reminder
+    expect club.tracker.remove_reminder(json.decode<ReminderId>(json.encode(reminder)))
+    expect club.tracker.remove_privilege(json.decode<PrivilegeId>(json.encode(club.passengers)))
+    expect club.tracker.remove_pilot(json.decode<PilotId>(json.encode(ann)))
   })
 }
 
@@ -103,6 +95,7 @@ test "an id of each kind works when it's read back as its own" {
 test "an id that was saved before stamps had kinds still loads, and finds nothing" {
   runs.keeping(() => {
     saved = json.decode<PilotId>("[8096475363808441,[0,0]]")
-    expect Club.new("Ann").tracker.flights(saved) fails :unknown_pilot
+    (club, _) = open_airfield()
+    expect club.tracker.flights(saved) fails :unknown_pilot
   })
 }
