@@ -18,10 +18,10 @@ fn flight(days_ago: Int, count: lapse.Count = 1) -> Flight {
 
 fn ignore(_notice: lapse.Notice) {}
 
-type Club { tracker: Tracker, cy: PilotId, passengers: PrivilegeId }
+type Replay { tracker: Tracker, cy: PilotId, passengers: PrivilegeId }
 
 // Cy has these flights, six privileges and twelve reminders.
-fn Club.new(flights: [Flight]) -> Club {
+fn Replay.new(flights: [Flight]) -> Replay {
   var tracker = Tracker.new()
   cy = tracker.add_pilot("Cy")
   windows: List<lapse.Days> = [90, 30, 60, 120, 180, 365]
@@ -35,14 +35,14 @@ fn Club.new(flights: [Flight]) -> Club {
   }
 
   check("new flights", tracker.log_flights(cy, flights, today).is_empty())
-  Club { tracker, cy, passengers: privileges[0] }
+  Replay { tracker, cy, passengers: privileges[0] }
 }
 
-fn Club.send(edit self, flights: [Flight]) -> List<Text> {
+fn Replay.send(edit self, flights: [Flight]) -> List<Text> {
   @tracker.log_flights(@cy, flights, today)
 }
 
-fn Club.check_lapse_date(self) {
+fn Replay.check_lapse_date(self) {
   lapse_date = @tracker.lapse_date(@cy, @passengers)
   check("the lapse date", lapse_date == Date { year: 2027, month: 4, day: 4 })
 }
@@ -59,30 +59,31 @@ fn check_time<E>(what: Str, call: fn(Int) fails E) {
 fn replay_in_any_order() {
   var rng = random.new(1), flights = List.filled_by(10_000, n => flight(n + 1))
   rng.shuffle(edit flights)
-  var club = Club.new(flights)
-  club.check_lapse_date()
+  var replay = Replay.new(flights)
+  replay.check_lapse_date()
 
   rng.shuffle(edit flights)
-  check_time("resends", n => check("a resend", club.send([flights[n]]).is_empty()))
-  club.check_lapse_date()
+  check_time("resends", n => check("a resend", replay.send([flights[n]]).is_empty()))
+  replay.check_lapse_date()
 
-  check("a resend with two landings", club.send([flight(1, 2)]) == ["booking 1"])
-  club.check_lapse_date()
+  check("a resend with two landings", replay.send([flight(1, 2)]) == ["booking 1"])
+  replay.check_lapse_date()
 }
 
 // These wouldn't end in time if they read or copied the logbook, for any purpose.
 fn change_nothing_in_a_long_logbook() {
   flights = List.filled_by(100_000, n => flight(n + 1))
-  var club = Club.new(flights)
-  check_time("resends", n => check("a resend", club.send([flights[n * 10]]).is_empty()))
-  check_time("disputes", n => check("a dispute", club.send([flight(n * 10 + 1, 2)]).size == 1))
-  check_time("calls with no flights", _ => check("no flights", club.send([]).is_empty()))
-  check_time("calls with no entries", _ => club.tracker.log(club.cy, [], today))
+  var replay = Replay.new(flights)
+  check_time("resends", n => check("a resend", replay.send([flights[n * 10]]).is_empty()))
+  check_time("disputes", n => check("a dispute", replay.send([flight(n * 10 + 1, 2)]).size == 1))
+  check_time("calls with no flights", _ => check("no flights", replay.send([]).is_empty()))
+  check_time("calls with no entries", _ => replay.tracker.log(replay.cy, [], today))
   check_time("corrections to the same entries", n => {
-    check("a correction", club.tracker.correct_flight(club.cy, flights[n * 10], today).is_empty())
+    changes = replay.tracker.correct_flight(replay.cy, flights[n * 10], today)
+    check("a correction", changes.is_empty())
   })
 
-  club.check_lapse_date()
+  replay.check_lapse_date()
 }
 
 fn main() {

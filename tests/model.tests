@@ -102,7 +102,7 @@ fn day_after_last_current(privilege: Privilege, logbook: [Entry]) -> Date? {
 }
 
 // A tracker and its model, each with two pilots and two privileges.
-type Club {
+type Comparison {
   tracker: Tracker,
   pilot_ids: List<PilotId>,
   privilege_ids: List<PrivilegeId>,
@@ -118,36 +118,36 @@ type Club {
 }
 
 // Each pilot starts with a reminder for each privilege, so that short runs have some to fire.
-fn Club.new(one: Need, other: Need, lead: Span) -> Club {
+fn Comparison.new(one: Need, other: Need, lead: Span) -> Comparison {
   var tracker = Tracker.new()
   privileges: List<Privilege> = [privilege_of(one, none), privilege_of(other, one)]
   pilot_ids = ["0", "1"].map(name => tracker.add_pilot(name))
   privilege_ids = privileges.map(privilege => tracker.add_privilege(privilege))
-  var club = Club { tracker, pilot_ids, privilege_ids, privileges }
+  var both = Comparison { tracker, pilot_ids, privilege_ids, privileges }
   for pilot in 0..2 {
-    for privilege in 0..2 { club.take_step(:remind(pilot, privilege, lead)) }
+    for privilege in 0..2 { both.take_step(:remind(pilot, privilege, lead)) }
   }
 
-  club
+  both
 }
 
 // Returns the lapse dates by pilot, and then by privilege.
-fn Club.lapse_dates(self) -> List<List<Date?>> {
+fn Comparison.lapse_dates(self) -> List<List<Date?>> {
   @pilots.map(
     pilot => @privileges.map(privilege => day_after_last_current(privilege, pilot.logbook()))
   )
 }
 
-fn Club.entry_of(self, line: Line) -> Entry {
+fn Comparison.entry_of(self, line: Line) -> Entry {
   Entry { date: shift(@today, -line.days_ago), activity: line.activity.name, count: line.count }
 }
 
-fn Club.flight_of(self, sheet: Sheet) -> Flight {
+fn Comparison.flight_of(self, sheet: Sheet) -> Flight {
   entries = [sheet.first, sheet.second].filter_map(line => @entry_of(try line))
   Flight { reference: "{sheet.reference}", entries }
 }
 
-fn Club.take_step(edit self, step: Step) {
+fn Comparison.take_step(edit self, step: Step) {
   was = copy @reminders
   match step {
     :log(pilot, one, other) => {
@@ -193,7 +193,7 @@ fn Club.take_step(edit self, step: Step) {
   }
 }
 
-fn Club.send(edit self, pilot: Slot, flights: [Flight]) {
+fn Comparison.send(edit self, pilot: Slot, flights: [Flight]) {
   var disputed = List<Text>()
   edit model = @pilots[pilot]
   for flight in flights {
@@ -207,7 +207,7 @@ fn Club.send(edit self, pilot: Slot, flights: [Flight]) {
   expect @tracker.log_flights(@pilot_ids[pilot], flights, @today).sorted() == disputed.sorted()
 }
 
-fn Club.correct(edit self, pilot: Slot, flight: Flight) {
+fn Comparison.correct(edit self, pilot: Slot, flight: Flight) {
   at = @pilots[pilot].find(flight.reference) else {
     expect @tracker.correct_flight(@pilot_ids[pilot], flight, @today) fails :unknown_flight(_)
     return
@@ -230,7 +230,7 @@ fn Club.correct(edit self, pilot: Slot, flight: Flight) {
   expect Set.of(changes) == Set.of(expected) and changes.size == expected.size
 }
 
-fn Club.move(edit self, from: Slot, reference: Str, to: Slot) {
+fn Comparison.move(edit self, from: Slot, reference: Str, to: Slot) {
   (from_id, to_id) = (@pilot_ids[from], @pilot_ids[to])
   if from == to {
     expect @tracker.move_flight(from_id, reference, to_id) fails :same_pilot
@@ -281,7 +281,7 @@ fn Club.move(edit self, from: Slot, reference: Str, to: Slot) {
 }
 
 // Rebuilds the tracker as README.md says to. The model remembers every notice, not just the last.
-fn Club.restart(edit self) {
+fn Comparison.restart(edit self) {
   saved = @pilot_ids.map(pilot => @tracker.flights(pilot))
   @stale_pilots.extend(@pilot_ids)
   @stale_privileges.extend(@privilege_ids)
@@ -300,7 +300,7 @@ fn Club.restart(edit self) {
   }
 }
 
-fn Club.try_stale_ids(edit self) {
+fn Comparison.try_stale_ids(edit self) {
   for pilot in @stale_pilots {
     expect @tracker.log(pilot, [], @today) fails :unknown_pilot
     expect @tracker.log_flights(pilot, [], @today) fails :unknown_pilot
@@ -323,7 +323,7 @@ fn Club.try_stale_ids(edit self) {
   for reminder in @stale_reminders { expect not @tracker.remove_reminder(reminder) }
 }
 
-fn Club.fire(edit self, unreachable: Slot?) {
+fn Comparison.fire(edit self, unreachable: Slot?) {
   var to_send = Set<(ReminderId, Date, Date?)>(), to_fail = Set<ReminderId>()
   lapse_dates = @lapse_dates()
   for at in 0..@reminders.size {
@@ -354,7 +354,7 @@ fn Club.fire(edit self, unreachable: Slot?) {
   expect Mail.sent.size == to_send.size and failed == to_fail
 }
 
-fn Club.compare_pending(self) {
+fn Comparison.compare_pending(self) {
   var expected = Set<lapse.Pending>()
   lapse_dates = @lapse_dates()
   for reminder in @reminders {
@@ -375,33 +375,33 @@ fn Club.compare_pending(self) {
   expect pending.map(each => each.fires_on).is_sorted()
 }
 
-fn Club.compare_flights(self) {
+fn Comparison.compare_flights(self) {
   for slot, pilot in @pilots { expect @tracker.flights(@pilot_ids[slot]) == pilot.flights }
 }
 
 test "a tracker agrees with the model" (one: Need, other: Need, lead: Span, steps: List<Step>) {
   runs.keeping(() => {
-    var club = Club.new(one, other, lead)
+    var both = Comparison.new(one, other, lead)
     for step in steps {
-      club.take_step(step)
-      club.try_stale_ids()
-      club.compare_pending()
-      club.compare_flights()
+      both.take_step(step)
+      both.try_stale_ids()
+      both.compare_pending()
+      both.compare_flights()
     }
 
-    club.fire(none)
+    both.fire(none)
   })
 }
 
 // The steps above seldom fire on both sides of a correction, which a replaced date needs.
 test "it agrees when each correction is followed by a firing" (need: Need, sheets: List<Sheet>) {
   runs.keeping(() => {
-    var club = Club.new(need, need, 40)
+    var both = Comparison.new(need, need, 40)
     for sheet in sheets {
-      club.send(0, [club.flight_of(sheet)])
-      club.correct(0, club.flight_of(sheet))
-      club.fire(none)
-      club.compare_pending()
+      both.send(0, [both.flight_of(sheet)])
+      both.correct(0, both.flight_of(sheet))
+      both.fire(none)
+      both.compare_pending()
     }
   })
 }
@@ -412,14 +412,14 @@ test "it agrees when each flight that's sent is then moved" (
   sent: List<(Slot, Sheet)>,
 ) {
   runs.keeping(() => {
-    var club = Club.new(need, need, 40)
+    var both = Comparison.new(need, need, 40)
     for (pilot, sheet) in sent {
-      flight = club.flight_of(sheet)
-      club.send(pilot, [flight])
-      club.move(pilot, flight.reference, 1 - pilot)
-      club.compare_pending()
-      club.compare_flights()
-      club.fire(none)
+      flight = both.flight_of(sheet)
+      both.send(pilot, [flight])
+      both.move(pilot, flight.reference, 1 - pilot)
+      both.compare_pending()
+      both.compare_flights()
+      both.fire(none)
     }
   })
 }

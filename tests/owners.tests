@@ -22,20 +22,21 @@ fn flight_of(reference: Reference, count: Landings) -> Flight {
   Flight { reference: reference.name, entries: [landings("2027-01-02", count)] }
 }
 
-// `left` has each flight that was moved from a pilot, and hasn't been moved to them since.
-type Club { airfield: Airfield, pilots: List<PilotId>, left: Set<(Slot, Reference)> = Set() }
+// A club, and what its moves have done. `left` has each flight that was moved from a pilot, and
+// hasn't been moved to them since.
+type History { airfield: Airfield, pilots: List<PilotId>, left: Set<(Slot, Reference)> = Set() }
 
 // Two pilots start with a flight each, so that short runs have some to move.
-fn Club.new() -> Club {
+fn History.new() -> History {
   var airfield = Airfield.new()
   pilots = ["Ann", "Bo", "Cy"].map(name => airfield.enroll(name))
   expect airfield.send(pilots[0], [flight_of(:a, 3)]) == []
   expect airfield.send(pilots[1], [flight_of(:b, 3)]) == []
-  Club { airfield, pilots }
+  History { airfield, pilots }
 }
 
 // A call that's refused is just passed over.
-fn Club.take_step(edit self, step: Step) {
+fn History.take_step(edit self, step: Step) {
   match step {
     :send(pilot, reference, count) => {
       _ = @airfield.send(@pilots[pilot], [flight_of(reference, count)])
@@ -59,12 +60,12 @@ fn Club.take_step(edit self, step: Step) {
   }
 }
 
-fn Club.held(self, pilot: Slot, reference: Reference) -> Flight? {
+fn History.held(self, pilot: Slot, reference: Reference) -> Flight? {
   @airfield.tracker.flights(@pilots[pilot]).first_where(each => each.reference == reference.name)
 }
 
 // Finds out by correcting it to what it already is.
-fn Club.can_correct(edit self, pilot: Slot, reference: Reference) -> Bool {
+fn History.can_correct(edit self, pilot: Slot, reference: Reference) -> Bool {
   flight = @held(pilot, reference) else return false
   same = Flight { reference: flight.reference, entries: flight.entries }
   _ = @airfield.correct(@pilots[pilot], same) catch _ { return false }
@@ -73,29 +74,29 @@ fn Club.can_correct(edit self, pilot: Slot, reference: Reference) -> Bool {
 
 test "a flight that has left a pilot isn't theirs until it's moved to them" (steps: List<Step>) {
   runs.keeping(() => {
-    var club = Club.new()
+    var history = History.new()
     for step in steps {
-      club.take_step(step)
+      history.take_step(step)
       for pilot in 0..3 {
         for reference in Reference.all {
-          flight = club.held(pilot, reference) else continue
-          has_left = club.left.has((pilot, reference))
-          expect club.can_correct(pilot, reference) == not has_left
+          flight = history.held(pilot, reference) else continue
+          has_left = history.left.has((pilot, reference))
+          expect history.can_correct(pilot, reference) == not has_left
           expect flight.has_moved_away == has_left
           if has_left { expect flight.entries == [] }
         }
       }
 
-      for (pilot, reference) in copy club.left {
-        (from, to) = (club.pilots[pilot], club.pilots[(pilot + 1) % 3])
-        expect club.airfield.correct(from, flight_of(reference, 3)) fails :moved_away(_)
-        expect club.airfield.tracker.move_flight(from, reference.name, to) fails :moved_away(_)
+      for (pilot, reference) in copy history.left {
+        (from, to) = (history.pilots[pilot], history.pilots[(pilot + 1) % 3])
+        expect history.airfield.correct(from, flight_of(reference, 3)) fails :moved_away(_)
+        expect history.airfield.tracker.move_flight(from, reference.name, to) fails :moved_away(_)
       }
     }
   })
 }
 
-fn Club.count_correctable(edit self, reference: Reference) -> Int {
+fn History.count_correctable(edit self, reference: Reference) -> Int {
   var count = 0
   for pilot in 0..3 {
     if @can_correct(pilot, reference) { count += 1 }
@@ -109,13 +110,13 @@ test "a move leaves the club as many flights to correct as it had" (
   steps: List<(Step, Slot, Slot)>,
 ) {
   runs.keeping(() => {
-    var club = Club.new()
+    var history = History.new()
     for (step, from, to) in steps {
-      club.take_step(step)
+      history.take_step(step)
       for reference in Reference.all {
-        before = club.count_correctable(reference)
-        club.take_step(:move(from, reference, to))
-        expect club.count_correctable(reference) == before
+        before = history.count_correctable(reference)
+        history.take_step(:move(from, reference, to))
+        expect history.count_correctable(reference) == before
       }
     }
   })
