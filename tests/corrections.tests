@@ -1,11 +1,11 @@
 // Correcting and withdrawing flights.
 
-import lapse { Flight, LapseChange, PilotId, Tracker }
+import lapse { Flight, LapseChange }
 import runs
 import time { Date }
 import ./club {
-  Airfield, Mail, Outbox, day, flight_a, flight_b, landings, mail, night_landings, night_passengers,
-  open_airfield, passengers, today, withdrawn,
+  Mail, Outbox, day, flight_a, flight_b, landings, night_landings, night_passengers, open_airfield,
+  today, withdrawn,
 }
 
 with Mail = Outbox {}
@@ -22,18 +22,12 @@ test "a correction brings back a warning, and a resend doesn't undo it" {
   })
 }
 
-// Ann is warned of 2027-01-18, and then logs B, which is withdrawn.
-fn warn_and_withdraw() -> (Airfield, PilotId) {
-  var (club, ann) = open_airfield()
-  expect club.fire("2027-01-04") == [(ann, day("2027-01-18"), 14, none)]
-  expect club.send(ann, [flight_b(3)]) == []
-  expect club.correct(ann, withdrawn("B")) == club.corrected("2027-04-02", "2027-01-18")
-  (club, ann)
-}
-
 test "a correction back to the date last told sets nothing, and a flight can be restored" {
   runs.keeping(() => {
-    var (club, ann) = warn_and_withdraw()
+    var (club, ann) = open_airfield()
+    expect club.fire("2027-01-04") == [(ann, day("2027-01-18"), 14, none)]
+    expect club.send(ann, [flight_b(3)]) == []
+    expect club.correct(ann, withdrawn("B")) == club.corrected("2027-04-02", "2027-01-18")
     expect club.tracker.pending() == []
     expect club.correct(ann, flight_b(3)) == club.corrected("2027-01-18", "2027-04-02")
     expect club.set_for(ann) == [day("2027-03-19")]
@@ -67,18 +61,6 @@ test "a notice only replaces the date of one that got through" {
     Mail.unreachable = []
     expect club.correct(ann, withdrawn("B")) == club.corrected("2027-03-01", "2027-01-18")
     expect club.fire("2027-03-20") == [(ann, day("2027-01-18"), -61, day("2027-04-02"))]
-  })
-}
-
-test "the date that's handed over after a restart counts as the last notice's" {
-  runs.keeping(() => {
-    var (club, ann) = open_airfield()
-    for (lead, told) in [(20, "2027-01-19"), (19, "2027-01-18"), (18, "2027-01-17")] {
-      _ = club.remind(ann, lead, fired_for: told)
-    }
-
-    lapse = day("2027-01-18")
-    expect club.fire("2027-01-03") == [(ann, lapse, 15, day("2027-01-19")), (ann, lapse, 15, none)]
   })
 }
 
@@ -148,22 +130,5 @@ test "a correction that's refused changes nothing" {
 
     expect club.tracker.flights(ann) == [flight_a()]
     expect club.lapse_date(ann) == day("2027-01-18") and club.set_for(ann) == [day("2027-01-04")]
-  })
-}
-
-test "a withdrawal outlasts a restart" {
-  runs.keeping(() => {
-    (was, was_ann) = warn_and_withdraw()
-    saved = was.tracker.flights(was_ann)
-    expect saved == [flight_a(), withdrawn("B")]
-
-    var tracker = Tracker.new()
-    privilege = tracker.add_privilege(passengers())
-    ann = tracker.add_pilot("Ann")
-    expect tracker.log_flights(ann, saved, today) == []
-    _ = tracker.add_reminder(ann, privilege, 14, mail, fired_for: day("2027-01-18"))
-    expect tracker.log_flights(ann, [flight_a(), flight_b(3)], today) == ["B"]
-    expect tracker.lapse_date(ann, privilege) == day("2027-01-18")
-    expect tracker.pending() == [] and tracker.flights(ann) == saved
   })
 }

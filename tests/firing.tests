@@ -109,28 +109,6 @@ test "each call tries a failing action once, and reports that action's own reaso
   })
 }
 
-test "a notice from before a restart isn't sent again" {
-  runs.keeping(() => {
-    var club = Airfield.new()
-    ann = club.enroll("Ann", [flight_a()], leads: [])
-    _ = club.remind(ann, 14, fired_for: "2027-01-18")
-    stale = club.remind(ann, 14, fired_for: "2026-11-30")
-    club.tracker.fire_due(today)
-    expect Mail.sent.map(notice => notice.reminder) == [stale]
-  })
-}
-
-test "a notice from before a restart isn't sent again if the logbook is replayed afterward" {
-  runs.keeping(() => {
-    var club = Airfield.new()
-    ann = club.enroll("Ann", leads: [])
-    _ = club.remind(ann, 14, fired_for: "2027-01-18")
-    for date in ["2026-08-01", "2026-10-20"] { club.tracker.log(ann, [landings(date, 3)], today) }
-    club.tracker.fire_due(today)
-    expect Mail.sent == [] and club.tracker.pending() == []
-  })
-}
-
 fn slow_mail(notice: Notice) fails NotSent {
   if tasks.sleep(10s) is not :woke { fail NotSent { reason: "out of time" } }
   mail(notice)

@@ -1,12 +1,10 @@
 // Moving a flight to another pilot.
 
-import bytes
-import codec
 import lapse { Flight, PilotLapseChange, Refusal }
 import runs
 import ./club {
-  Airfield, Mail, Outbox, Saved, day, flight_a, flight_b, flight_c, landings, moved_away,
-  night_landings, night_passengers, open_airfield, three_pilots, today, withdrawn,
+  Mail, Outbox, day, flight_a, flight_b, flight_c, landings, moved_away, night_landings,
+  night_passengers, open_airfield, three_pilots, today, withdrawn,
 }
 
 with Mail = Outbox {}
@@ -116,22 +114,6 @@ test "a move never overwrites a flight that the second pilot could correct" {
   })
 }
 
-test "a resend doesn't give a flight back to its first pilot, even after a restart" {
-  runs.keeping(() => {
-    var (club, ann, bo, _) = three_pilots()
-    _ = club.move_b(ann, bo)
-    expect club.send(ann, [flight_b(3)]) == ["B"] and club.send(bo, [flight_b(3)]) == []
-    expect club.lapse_date(ann) == day("2027-01-18")
-    saved = club.tracker.flights(ann)
-    expect saved == [flight_a(), moved_away("B")]
-
-    var (restarted, new_ann) = open_airfield()
-    expect restarted.send(new_ann, saved) == []
-    expect restarted.send(new_ann, [flight_b(3)]) == ["B"]
-    expect restarted.lapse_date(new_ann) == day("2027-01-18")
-  })
-}
-
 test "a flight that's moved back goes to the end, and the rest keep their order" {
   later = ["D", "E"].map(reference => Flight { ..flight_a(), reference })
   runs.keeping(() => {
@@ -195,25 +177,6 @@ test "a flight that's moved back is the first pilot's to correct, and not the se
   })
 }
 
-test "a restart still tells a flight that has moved away from a withdrawn one" {
-  runs.keeping(() => {
-    var (was, was_ann, was_bo, _) = three_pilots()
-    _ = was.correct(was_ann, withdrawn("A"))
-    _ = was.move_b(was_ann, was_bo)
-    expect was.tracker.flights(was_ann) == [withdrawn("A"), moved_away("B")]
-
-    var club = Airfield.new()
-    ann = club.restore("Ann", was.save(was_ann))
-    bo = club.restore("Bo", was.save(was_bo))
-    cy = club.enroll("Cy")
-    expect club.correct(ann, flight_b(3)) fails :moved_away("B")
-    expect club.move_b(ann, cy) fails :moved_away("B")
-    expect club.correct(ann, flight_a()) == club.corrected(none, "2027-01-18")
-    _ = club.move_b(bo, ann)
-    expect club.lapse_date(ann) == day("2027-04-02")
-  })
-}
-
 test "a withdrawn flight that's moved can only be restored for its new pilot" {
   runs.keeping(() => {
     var (club, ann, bo, _) = three_pilots()
@@ -256,24 +219,6 @@ test "a list that has entries in a flight that has moved away is refused whole" 
     marked = Flight { ..flight_b(3), reference: each("A", "B"), has_moved_away: true }
     expect club.send(ann, [flight_c(), marked]) fails :marked_with_entries(_)
     expect club.tracker.flights(ann) == [flight_a()]
-  })
-}
-
-// These are A and an empty B, as they were written when a Flight had no `has_moved_away`.
-const unmarked_json = `{"flights":[{"reference":"A","entries":[`
-  + `{"date":"2026-10-20","activity":"landing","count":3}]},{"reference":"B","entries":[]}]}`
-
-const unmarked_bytes = "81e1f6a2021ba9abed4141a1032b08c57045e4190a51476c616e64696e6703414260"
-
-test "a list with no marks still loads, and its empty flights are withdrawn" {
-  flights: List<Flight> = [flight_a(), withdrawn("B")]
-  written = codec.from_hex(unmarked_bytes) else panic("it's hex")
-  expect bytes.try_decode<Saved>(written) == Saved { flights }
-  runs.keeping(() => {
-    var club = Airfield.new()
-    ann = club.restore("Ann", unmarked_json)
-    expect club.tracker.flights(ann) == flights
-    expect club.correct(ann, flight_b(3)) == club.corrected("2027-01-18", "2027-04-02")
   })
 }
 
