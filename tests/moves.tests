@@ -1,6 +1,6 @@
 // Moving a flight to another pilot.
 
-import lapse { Flight, PilotLapseChange, Refusal }
+import lapse { Flight, PilotLapseChange }
 import runs
 import ./club {
   Mail, Outbox, day, flight_a, flight_b, flight_c, landings, moved_away, night_landings,
@@ -8,6 +8,8 @@ import ./club {
 }
 
 with Mail = Outbox {}
+
+// What a move reports, and the notices that follow it.
 
 test "a move reports both pilots' lapse dates, and their reminders follow" {
   runs.keeping(() => {
@@ -18,28 +20,6 @@ test "a move reports both pilots' lapse dates, and their reminders follow" {
     expect club.tracker.flights(bo) == [flight_c(), flight_b(3)]
     expect club.set_for(bo) == [day("2027-03-19")]
     expect club.fire("2027-01-07") == [(ann, day("2027-01-18"), 11, none)]
-  })
-}
-
-test "a flight is moved as last corrected, and counts together with later ones" {
-  runs.keeping(() => {
-    var (club, ann, bo, _) = three_pilots()
-    _ = club.correct(ann, flight_b(2))
-    expect club.move_b(ann, bo).is_empty()
-    expect club.lapse_date(ann) == day("2027-01-18") and club.lapse_date(bo) == day("2027-01-30")
-    expect club.send(bo, [Flight { reference: "D", entries: [landings("2027-01-05", 1)] }]) == []
-    expect club.lapse_date(bo) == day("2027-04-02")
-  })
-}
-
-test "after a move, only the first pilot's notice replaces a date" {
-  runs.keeping(() => {
-    var (club, ann, bo, _) = three_pilots()
-    expect club.fire("2027-03-19")
-      == [(bo, day("2027-01-30"), -48, none), (ann, day("2027-04-02"), 14, none)]
-    _ = club.move_b(ann, bo)
-    expect club.fire("2027-03-20")
-      == [(ann, day("2027-01-18"), -61, day("2027-04-02")), (bo, day("2027-04-02"), 13, none)]
   })
 }
 
@@ -59,74 +39,27 @@ test "a move reports privileges with no reminder, and leaves other pilots alone"
   })
 }
 
-test "a withdrawn flight arrives withdrawn, and its new pilot can restore it" {
+test "after a move, only the first pilot's notice replaces a date" {
   runs.keeping(() => {
     var (club, ann, bo, _) = three_pilots()
-    _ = club.correct(ann, withdrawn("B"))
+    expect club.fire("2027-03-19")
+      == [(bo, day("2027-01-30"), -48, none), (ann, day("2027-04-02"), 14, none)]
+    _ = club.move_b(ann, bo)
+    expect club.fire("2027-03-20")
+      == [(ann, day("2027-01-18"), -61, day("2027-04-02")), (bo, day("2027-04-02"), 13, none)]
+  })
+}
+
+// What goes with the flight.
+
+test "a flight is moved as last corrected, and counts together with later ones" {
+  runs.keeping(() => {
+    var (club, ann, bo, _) = three_pilots()
+    _ = club.correct(ann, flight_b(2))
     expect club.move_b(ann, bo).is_empty()
-    expect club.tracker.flights(bo) == [flight_c(), withdrawn("B")]
-    _ = club.correct(bo, flight_b(3))
-    expect club.lapse_date(bo) == day("2027-04-02") and club.lapse_date(ann) == day("2027-01-18")
-  })
-}
-
-test "a flight can be moved again" {
-  runs.keeping(() => {
-    var (club, ann, bo, cy) = three_pilots()
-    _ = club.move_b(ann, bo)
-    lost = club.change(bo, "2027-04-02", "2027-01-30")
-    gained = club.change(cy, none, "2027-04-02")
-    expect club.move_b(bo, cy) == Set.of([lost, gained])
-    expect club.set_for(bo) == [day("2027-01-16")] and club.set_for(cy) == [day("2027-03-19")]
-  })
-}
-
-test "a move that's refused changes nothing" {
-  runs.keeping(() => {
-    var (club, ann, bo, cy) = three_pilots()
-    pending = club.tracker.pending()
-    expect club.tracker.remove_pilot(cy)
-    expect club.move_b(ann, cy) fails :unknown_pilot
-    expect club.move_b(cy, ann) fails :unknown_pilot
-    expect club.move_b(cy, cy) fails :unknown_pilot
-    expect club.move_b(ann, ann) fails :same_pilot
-    expect club.tracker.move_flight(ann, "", ann) fails :same_pilot
-    expect club.tracker.move_flight(ann, "", bo) fails :empty_reference
-    expect club.tracker.move_flight(ann, "b", bo) fails :unknown_flight("b")
-    expect club.move_b(bo, ann) fails :unknown_flight("B")
-
-    expect club.tracker.flights(ann) == [flight_a(), flight_b(3)]
-    expect club.tracker.flights(bo) == [flight_c()]
-    expect club.lapse_date(ann) == day("2027-04-02") and club.tracker.pending() == pending
-  })
-}
-
-test "a move never overwrites a flight that the second pilot could correct" {
-  runs.keeping(() => {
-    var (club, ann, bo, _) = three_pilots()
-    anns = each(flight_b(3), withdrawn("B"))
-    bos = each(flight_b(3), flight_b(1), withdrawn("B"))
-    _ = club.correct(ann, anns)
-    expect club.send(bo, [bos]) == []
-    expect club.move_b(ann, bo) fails :reference_in_use("B")
-    expect club.tracker.flights(ann) == [flight_a(), anns]
-    expect club.tracker.flights(bo) == [flight_c(), bos]
-  })
-}
-
-test "a flight that's moved back goes to the end, and the rest keep their order" {
-  later = ["D", "E"].map(reference => Flight { ..flight_a(), reference })
-  runs.keeping(() => {
-    var (club, ann, bo, _) = three_pilots()
-    expect club.send(ann, later) == []
-    _ = club.move_b(ann, bo)
-    expect club.tracker.flights(ann) == [flight_a(), moved_away("B")] + later
-
-    lost = club.change(bo, "2027-04-02", "2027-01-30")
-    gained = club.change(ann, "2027-01-18", "2027-04-02")
-    expect club.move_b(bo, ann) == Set.of([lost, gained])
-    expect club.tracker.flights(ann) == [flight_a()] + later + [flight_b(3)]
-    expect club.tracker.flights(bo) == [flight_c(), moved_away("B")]
+    expect club.lapse_date(ann) == day("2027-01-18") and club.lapse_date(bo) == day("2027-01-30")
+    expect club.send(bo, [Flight { reference: "D", entries: [landings("2027-01-05", 1)] }]) == []
+    expect club.lapse_date(bo) == day("2027-04-02")
   })
 }
 
@@ -140,6 +73,20 @@ test "entries with no reference stay where they are" {
     expect club.lapse_date(cy) is none and club.set_for(cy) == []
   })
 }
+
+test "a withdrawn flight arrives withdrawn, and only its new pilot can restore it" {
+  runs.keeping(() => {
+    var (club, ann, bo, _) = three_pilots()
+    _ = club.correct(ann, withdrawn("B"))
+    expect club.move_b(ann, bo).is_empty()
+    expect club.tracker.flights(bo) == [flight_c(), withdrawn("B")]
+    expect club.correct(ann, flight_b(3)) fails :moved_away("B")
+    expect club.correct(bo, flight_b(3)) == club.corrected("2027-01-30", "2027-04-02")
+    expect club.lapse_date(bo) == day("2027-04-02") and club.lapse_date(ann) == day("2027-01-18")
+  })
+}
+
+// Whose the flight is afterward.
 
 test "a flight that has moved away can't be corrected or withdrawn under its first pilot" {
   runs.keeping(() => {
@@ -163,27 +110,70 @@ test "only the pilot who has a flight now can pass it on" {
     lost = club.change(bo, "2027-04-02", "2027-01-30")
     gained = club.change(cy, none, "2027-04-02")
     expect club.move_b(bo, cy) == Set.of([lost, gained])
+    expect club.set_for(bo) == [day("2027-01-16")] and club.set_for(cy) == [day("2027-03-19")]
   })
 }
 
-test "a flight that's moved back is the first pilot's to correct, and not the second's" {
+test "a flight that's moved back goes to the end, and is only the first pilot's to correct" {
+  later = ["D", "E"].map(reference => Flight { ..flight_a(), reference })
   runs.keeping(() => {
     var (club, ann, bo, _) = three_pilots()
+    expect club.send(ann, later) == []
     _ = club.move_b(ann, bo)
-    _ = club.move_b(bo, ann)
+    expect club.tracker.flights(ann) == [flight_a(), moved_away("B")] + later
+
+    lost = club.change(bo, "2027-04-02", "2027-01-30")
+    gained = club.change(ann, "2027-01-18", "2027-04-02")
+    expect club.move_b(bo, ann) == Set.of([lost, gained])
+    expect club.tracker.flights(ann) == [flight_a()] + later + [flight_b(3)]
+    expect club.tracker.flights(bo) == [flight_c(), moved_away("B")]
+
     expect club.correct(ann, flight_b(1)) == club.corrected("2027-04-02", "2027-01-18")
     expect club.correct(bo, flight_b(3)) fails :moved_away("B")
     expect club.lapse_date(bo) == day("2027-01-30")
   })
 }
 
-test "a withdrawn flight that's moved can only be restored for its new pilot" {
+// Moves that are refused.
+
+test "a move that's refused changes nothing" {
+  runs.keeping(() => {
+    var (club, ann, bo, cy) = three_pilots()
+    pending = club.tracker.pending()
+    expect club.tracker.remove_pilot(cy)
+    expect club.move_b(ann, cy) fails :unknown_pilot
+    expect club.move_b(cy, ann) fails :unknown_pilot
+    expect club.move_b(cy, cy) fails :unknown_pilot
+    expect club.move_b(ann, ann) fails :same_pilot
+    expect club.tracker.move_flight(ann, "", ann) fails :same_pilot
+    expect club.tracker.move_flight(ann, "", bo) fails :empty_reference
+    expect club.tracker.move_flight(ann, "b", bo) fails :unknown_flight("b")
+    expect club.move_b(bo, ann) fails :unknown_flight("B")
+
+    expect club.tracker.flights(ann) == [flight_a(), flight_b(3)]
+    expect club.tracker.flights(bo) == [flight_c()]
+    expect club.lapse_date(ann) == day("2027-04-02") and club.tracker.pending() == pending
+  })
+}
+
+test "a move never takes the place of a flight that the second pilot could correct" {
+  bos_own = Flight { reference: "B", entries: [landings("2026-12-01", 1)] }
   runs.keeping(() => {
     var (club, ann, bo, _) = three_pilots()
-    _ = club.correct(ann, withdrawn("B"))
-    _ = club.move_b(ann, bo)
-    expect club.correct(ann, flight_b(3)) fails :moved_away("B")
-    expect club.correct(bo, flight_b(3)) == club.corrected("2027-01-30", "2027-04-02")
+    anns = each(flight_b(3), withdrawn("B"))
+    _ = club.correct(ann, anns)
+    lapse_date = club.lapse_date(ann)
+
+    // Bo's B is as it was sent, or has been withdrawn since.
+    sent = each(flight_b(3), flight_b(1), withdrawn("B"), bos_own)
+    bos = each(sent, withdrawn("B"))
+    expect club.send(bo, [sent]) == []
+    _ = club.correct(bo, bos)
+
+    expect club.move_b(ann, bo) fails :reference_in_use("B")
+    expect club.tracker.flights(ann) == [flight_a(), anns] and club.lapse_date(ann) == lapse_date
+    expect club.tracker.flights(bo) == [flight_c(), bos]
+    if bos.entries.is_empty() { expect club.correct(bo, bos_own) == [] }
   })
 }
 
@@ -194,9 +184,10 @@ test "the refusal says that the flight was moved, whatever else is wrong with th
     expect club.move_b(ann, bo) fails :moved_away("B")
     expect club.correct(ann, moved_away("B")) fails :moved_away("B")
     expect club.correct(ann, Flight { ..flight_b(3), has_moved_away: true }) fails :moved_away("B")
-    expect "{Refusal.moved_away("B")}" == `the flight "B" was moved to another pilot`
   })
 }
+
+// The mark on a flight that has moved away.
 
 test "neither a correction nor a resend marks a flight as moved away, or takes the mark off" {
   runs.keeping(() => {
@@ -219,18 +210,5 @@ test "a list that has entries in a flight that has moved away is refused whole" 
     marked = Flight { ..flight_b(3), reference: each("A", "B"), has_moved_away: true }
     expect club.send(ann, [flight_c(), marked]) fails :marked_with_entries(_)
     expect club.tracker.flights(ann) == [flight_a()]
-  })
-}
-
-test "a move doesn't take the place of the second pilot's withdrawn flight" {
-  runs.keeping(() => {
-    var (club, ann, bo, _) = three_pilots()
-    bos = Flight { reference: "B", entries: [landings("2026-12-01", 1)] }
-    expect club.send(bo, [bos]) == []
-    _ = club.correct(bo, withdrawn("B"))
-    expect club.move_b(ann, bo) fails :reference_in_use("B")
-    expect club.correct(bo, bos) == []
-    expect club.tracker.flights(ann) == [flight_a(), flight_b(3)]
-    expect club.lapse_date(ann) == day("2027-04-02")
   })
 }

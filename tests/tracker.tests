@@ -1,3 +1,5 @@
+// Logging entries, setting reminders and removing things, on a tracker with no club around it.
+
 import idmap { Id }
 import lapse { Count, Days, Entry, EntryDate, Months, PilotId, PrivilegeId, Refusal, Tracker }
 import runs
@@ -47,6 +49,7 @@ test "a refusal says why" {
   expect "{Refusal.same_pilot}" == "a flight can't be moved from a pilot to the same pilot"
   expect "{Refusal.reference_in_use("a")}"
     == `the pilot who would get the flight already has one with the reference "a"`
+  expect "{Refusal.moved_away("B")}" == `the flight "B" was moved to another pilot`
 }
 
 test "an entry counts each time that it's logged, but only if it's spelled exactly" {
