@@ -1,11 +1,11 @@
 // Correcting and withdrawing flights.
 
-import lapse { Flight, LapseChange }
+import lapse { Entry, Flight, LapseChange }
 import runs
 import time { Date }
 import ./club {
-  Mail, Outbox, day, flight_a, flight_b, landings, night_landings, night_passengers, open_airfield,
-  today, withdrawn,
+  Mail, Outbox, day, flight_a, flight_b, flight_c, landings, night_landings, night_passengers,
+  open_airfield, three_pilots, today, withdrawn,
 }
 
 with Mail = Outbox {}
@@ -31,6 +31,21 @@ test "a correction back to the date last told sets nothing, and a flight can be 
     expect club.tracker.pending() == []
     expect club.correct(ann, flight_b(3)) == club.corrected("2027-01-18", "2027-04-02")
     expect club.set_for(ann) == [day("2027-03-19")]
+  })
+}
+
+test "a lapse date that's taken away and then restored isn't told again" {
+  runs.keeping(() => {
+    var (club, ann, bo, _) = three_pilots()
+    expect club.fire("2027-01-16") == [(bo, day("2027-01-30"), 14, none)]
+    next_day = day("2027-01-17")
+    expect club.tracker.correct_flight(bo, withdrawn("C"), next_day)
+      == club.corrected("2027-01-30", none)
+    expect club.fire("2027-01-17") == []
+    expect club.tracker.correct_flight(bo, flight_c(), next_day)
+      == club.corrected(none, "2027-01-30")
+    expect club.tracker.pending().map(each => each.pilot) == [ann]
+    expect club.fire("2027-01-18") == []
   })
 }
 
@@ -88,6 +103,14 @@ test "a correction reports lost currency, with a reminder or without" {
   })
 }
 
+test "a correction doesn't report past days of currency, if the lapse date stays the same" {
+  runs.keeping(() => {
+    var (club, ann, _, _) = three_pilots()
+    expect club.correct(ann, withdrawn("A")) == []
+    expect club.lapse_date(ann) == day("2027-04-02") and club.set_for(ann) == [day("2027-03-19")]
+  })
+}
+
 test "a corrected flight counts together with entries that have no reference" {
   runs.keeping(() => {
     var (club, ann) = open_airfield()
@@ -112,6 +135,19 @@ test "a correction leaves the same entries in other flights and logbooks alone" 
     expect club.correct(ann, withdrawn("A")) == []
     expect club.tracker.flights(ann) == [withdrawn("A"), twin]
     expect club.tracker.flights(bo) == [flight_a()]
+  })
+}
+
+test "a correction can reorder a flight's entries, and a resend can't" {
+  entries: List<Entry> = [landings("2027-01-02", 1), night_landings("2027-01-02", 2)]
+  day_first = Flight { reference: "B", entries }
+  night_first = Flight { reference: "B", entries: entries.reversed() }
+  runs.keeping(() => {
+    var (club, ann, _, _) = three_pilots()
+    expect club.correct(ann, day_first) == [] and club.correct(ann, night_first) == []
+    expect club.tracker.flights(ann) == [flight_a(), night_first]
+    expect club.send(ann, [day_first]) == []
+    expect club.tracker.flights(ann) == [flight_a(), night_first]
   })
 }
 

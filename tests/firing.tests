@@ -3,7 +3,9 @@
 import lapse { Notice, NotSent, Tracker }
 import runs
 import tasks
-import ./club { Airfield, Mail, Outbox, day, flight_a, landings, mail, open_airfield, today }
+import ./club {
+  Airfield, Mail, Outbox, day, flight_a, landings, mail, open_airfield, three_pilots, today,
+}
 
 with Mail = Outbox {}
 
@@ -64,6 +66,15 @@ test "reminders that were missed fire late, earliest first" {
     first = club.remind(ann, 30)
     club.tracker.fire_due(day("2027-01-20"))
     expect Mail.sent.map(notice => (notice.reminder, notice.days_left)) == [(first, -2), (last, -2)]
+  })
+}
+
+test "a firing that's given too late a date sends notices early, and they aren't sent again" {
+  runs.keeping(() => {
+    var (club, ann, bo, _) = three_pilots()
+    expect club.fire("2027-03-19")
+      == [(bo, day("2027-01-30"), -48, none), (ann, day("2027-04-02"), 14, none)]
+    for date in ["2027-01-07", "2027-01-16", "2027-03-19"] { expect club.fire(date) == [] }
   })
 }
 

@@ -2,9 +2,10 @@
 
 import lapse { Flight, PilotLapseChange }
 import runs
+import time { Date }
 import ./club {
   Mail, Outbox, day, flight_a, flight_b, flight_c, landings, moved_away, night_landings,
-  night_passengers, open_airfield, three_pilots, today, withdrawn,
+  night_passengers, open_airfield, passengers, three_pilots, today, withdrawn,
 }
 
 with Mail = Outbox {}
@@ -36,6 +37,21 @@ test "a move reports privileges with no reminder, and leaves other pilots alone"
     ])
 
     expect club.lapse_date(bo) == day("2027-01-30")
+  })
+}
+
+test "a move reports a privilege that was registered again under its new id" {
+  runs.keeping(() => {
+    var (club, ann, bo, _) = three_pilots()
+    removed = club.passengers
+    expect club.tracker.remove_privilege(removed)
+    club.passengers = club.tracker.add_privilege(passengers())
+    expect club.passengers != removed
+    expect club.tracker.pending() == [] and club.lapse_date(ann) == day("2027-04-02")
+
+    lost = club.change(ann, "2027-04-02", "2027-01-18")
+    gained = club.change(bo, "2027-01-30", "2027-04-02")
+    expect club.move_b(ann, bo) == Set.of([lost, gained])
   })
 }
 
@@ -134,6 +150,20 @@ test "a flight that's moved back goes to the end, and is only the first pilot's 
   })
 }
 
+test "if its new pilot is removed, a flight can only come back under a new reference" {
+  runs.keeping(() => {
+    var (club, ann, bo, _) = three_pilots()
+    _ = club.move_b(ann, bo)
+    expect club.tracker.remove_pilot(bo)
+    expect club.correct(ann, flight_b(3)) fails :moved_away("B")
+    expect club.send(ann, [flight_b(3)]) == ["B"] and club.lapse_date(ann) == day("2027-01-18")
+
+    again = Flight { ..flight_b(3), reference: "B2" }
+    expect club.send(ann, [again]) == [] and club.lapse_date(ann) == day("2027-04-02")
+    expect club.tracker.flights(ann) == [flight_a(), moved_away("B"), again]
+  })
+}
+
 // Moves that are refused.
 
 test "a move that's refused changes nothing" {
@@ -210,5 +240,18 @@ test "a list that has entries in a flight that has moved away is refused whole" 
     marked = Flight { ..flight_b(3), reference: each("A", "B"), has_moved_away: true }
     expect club.send(ann, [flight_c(), marked]) fails :marked_with_entries(_)
     expect club.tracker.flights(ann) == [flight_a()]
+  })
+}
+
+test "an entry in the future or an unknown flight is refused before a wrong mark" {
+  marked = Flight { reference: "D", entries: [landings("2027-01-05", 1)], has_moved_away: true }
+  early = Flight { reference: "E", entries: [landings("2027-01-08", 1)] }
+  runs.keeping(() => {
+    var (club, ann, _, cy) = three_pilots()
+    expect club.send(cy, [marked]) fails :marked_with_entries("D")
+    expect club.send(cy, [marked, early]) fails :entry_in_future(Date { day: 8, .. })
+    expect club.tracker.flights(cy) == []
+    expect club.correct(ann, moved_away("B")) fails :marked_by_correction("B")
+    expect club.correct(ann, moved_away("D")) fails :unknown_flight("D")
   })
 }

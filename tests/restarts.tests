@@ -96,6 +96,16 @@ test "a restart still tells a flight that has moved away from a withdrawn one" {
   })
 }
 
+test "a withdrawn flight that's sent before the saved list drops the mark, with no report" {
+  runs.keeping(() => {
+    var (club, _, _, cy) = three_pilots()
+    expect club.send(cy, [withdrawn("B")]) == []
+    expect club.send(cy, [flight_a(), moved_away("B")]) == []
+    expect club.tracker.flights(cy) == [withdrawn("B"), flight_a()]
+    expect club.correct(cy, flight_b(3)) == club.corrected("2027-01-18", "2027-04-02")
+  })
+}
+
 // These are A and an empty B, as they were written when a Flight had no `has_moved_away`.
 const unmarked_json = `{"flights":[{"reference":"A","entries":[`
   + `{"date":"2026-10-20","activity":"landing","count":3}]},{"reference":"B","entries":[]}]}`

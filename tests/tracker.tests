@@ -50,6 +50,10 @@ test "a refusal says why" {
   expect "{Refusal.reference_in_use("a")}"
     == `the pilot who would get the flight already has one with the reference "a"`
   expect "{Refusal.moved_away("B")}" == `the flight "B" was moved to another pilot`
+  expect "{Refusal.marked_with_entries("D")}"
+    == `the flight "D" is marked as moved away, but has entries`
+  expect "{Refusal.marked_by_correction("B")}"
+    == `a correction can't mark the flight "B" as moved away`
 }
 
 test "an entry counts each time that it's logged, but only if it's spelled exactly" {
