@@ -4,6 +4,9 @@ pub module
 
 must only panic explicitly
 
+part tracker/refusals
+part tracker/ids
+
 import clock
 import idmap { Groups, Id, IdMap }
 import time { Date, days_between }
@@ -20,33 +23,6 @@ pub type Months = currency.Months
 pub type Window = currency.Window
 pub type Requirement = currency.Requirement
 pub type Privilege = currency.Privilege
-
-type Kind = pilot | privilege | reminder
-
-// This leaves room in a stamp for the kind.
-const tracker_numbers = 1 << 51
-
-type TrackerNumber = Int where 0 <= it < tracker_numbers
-
-// Every tracker gives out the same keys for every kind, and a saved id has no type. So an id also
-// has a stamp, which stands for its tracker and its kind. It finds nothing in any other tracker, as
-// any other kind, or once what it names is removed.
-pub data Stamped<T> { stamp: Int, key: Id<T> }
-
-Stamped<T> is Shown {
-  fn text(self) -> Text { "{@key} of tracker {@stamp / Kind.all.size}" }
-}
-
-pub Stamped<T> is StandIn {
-  fn stand_in(self) -> (Int, Id<T>) { (@stamp, @key) }
-  fn from_stand_in(take parts: (Int, Id<T>)) -> Stamped<T>? {
-    Stamped { stamp: parts.0, key: parts.1 }
-  }
-}
-
-pub type PilotId = Stamped<Pilot>
-pub type PrivilegeId = Stamped<Privilege>
-pub type ReminderId = Stamped<Reminder>
 
 pub type Pilot { name: Text, logbook: Logbook = Logbook.new() }
 
@@ -122,42 +98,6 @@ pub data LapseChange { privilege: PrivilegeId, before: Date?, after: Date? }
 
 // What moving a flight did to one of the two pilots' lapse dates.
 pub data PilotLapseChange { pilot: PilotId, privilege: PrivilegeId, before: Date?, after: Date? }
-
-// Why a call was refused. It has then changed nothing.
-pub type Refusal =
-  | unknown_pilot
-  | unknown_privilege
-  | entry_in_future(Date)
-  | empty_reference
-  | unknown_flight(Text)
-  | same_pilot
-  | reference_in_use(Text)
-  | moved_away(Text)
-  | marked_with_entries(Text)
-  | marked_by_correction(Text)
-
-Refusal is Shown {
-  fn text(self) -> Text {
-    match self {
-      :unknown_pilot => "that pilot isn't registered"
-      :unknown_privilege => "that privilege isn't registered"
-      :entry_in_future(date) => "an entry is dated {date}, which is in the future"
-      :empty_reference => "a flight's reference is empty"
-      :unknown_flight(reference) => "that pilot has no flight with the reference \"{reference}\""
-      :same_pilot => "a flight can't be moved from a pilot to the same pilot"
-      :reference_in_use(reference) => {
-        "the pilot who would get the flight already has one with the reference \"{reference}\""
-      }
-      :moved_away(reference) => "the flight \"{reference}\" was moved to another pilot"
-      :marked_with_entries(reference) => {
-        "the flight \"{reference}\" is marked as moved away, but has entries"
-      }
-      :marked_by_correction(reference) => {
-        "a correction can't mark the flight \"{reference}\" as moved away"
-      }
-    }
-  }
-}
 
 // One operator's pilots, privileges and reminders. It can't be copied, since a copy would send the
 // same notices again, miss later entries and give out the same ids.
@@ -269,47 +209,6 @@ pub unique type Tracker {
     }
   }
 
-spec fn Tracker.has_pilot(self, pilot: PilotId) -> Bool {
-  pilot.stamp == @stamp(:pilot) and @pilots.has(pilot.key)
-}
-
-spec fn Tracker.has_privilege(self, privilege: PrivilegeId) -> Bool {
-  privilege.stamp == @stamp(:privilege) and @privileges.has(privilege.key)
-}
-
-spec fn Tracker.has_reminder(self, reminder: ReminderId) -> Bool {
-  reminder.stamp == @stamp(:reminder) and @reminders.has(reminder.key)
-}
-
-// What a format writes for an id, with nothing left of its type.
-spec fn Stamped.saved(self) -> (Int, u64) { (@stand_in().0, @stand_in().1.number()) }
-
-// Ids of different kinds are never saved alike, so one that's read back as another kind finds
-// nothing. The trackers may be the same one, at different times.
-pub proof fn kinds_are_saved_apart(one: Tracker, other: Tracker) {
-  claim every pilot: PilotId {
-    every privilege: PrivilegeId {
-      if one.has_pilot(pilot) and other.has_privilege(privilege) {
-        pilot.saved() != privilege.saved()
-      }
-    }
-  }
-
-  claim every pilot: PilotId {
-    every reminder: ReminderId {
-      if one.has_pilot(pilot) and other.has_reminder(reminder) { pilot.saved() != reminder.saved() }
-    }
-  }
-
-  claim every privilege: PrivilegeId {
-    every reminder: ReminderId {
-      if one.has_privilege(privilege) and other.has_reminder(reminder) {
-        privilege.saved() != reminder.saved()
-      }
-    }
-  }
-}
-
 // These three are true if a key finds just what it did in `was`, which may be nothing.
 spec fn Tracker.keeps_pilot(self, was: Tracker, key: Id<Pilot>) -> Bool {
   identical(@pilots.get(key), was.pilots.get(key))
@@ -350,23 +249,6 @@ pub fn Tracker.new() -> Tracker uses Random {
   claim result.pilots.size() == 0 and result.privileges.size() == 0 and result.reminders.size() == 0
 
   Tracker { number: clock.random_id(tracker_numbers) }
-}
-
-fn Tracker.stamp(self, kind: Kind) -> Int {
-  // Trackers with different numbers share no stamp, and no reader of JSON rounds one.
-  claim result / Kind.all.size == @number
-  claim 0 <= result < 1 << 53
-
-  @number * Kind.all.size + Int(kind)
-}
-
-fn Tracker.stamped<T>(self, kind: Kind, key: Id<T>) -> Stamped<T> {
-  Stamped { stamp: @stamp(kind), key }
-}
-
-// Returns an id's key, or none unless this tracker gave it out as that kind and `map` still has it.
-fn Tracker.find<T>(self, kind: Kind, map: IdMap<T>, id: Stamped<T>) -> Id<T>? {
-  if id.stamp == @stamp(kind) and map.has(id.key) { id.key } else { none }
 }
 
 // Registers a pilot with an empty logbook. Two pilots may have the same name.
@@ -440,10 +322,6 @@ pub fn Tracker.log(edit self, pilot: PilotId, entries: [Entry], today: Date) fai
   logbook.add_entries(entries)
   affected = @by_pilot.members_of(pilot_key)
   move_reminders(edit @reminders, affected, @by_privilege, @privileges, logbook)
-}
-
-spec fn is_valid(flight: Flight, today: Date) -> Bool {
-  flight.reference.size > 0 and every entry in flight.entries { entry.date <= today }
 }
 
 // Adds the flights whose references are new to a pilot's logbook, and moves that pilot's reminders
@@ -766,27 +644,6 @@ pub fn Tracker.flights(self, pilot: PilotId) -> List<Flight> fails Refusal {
 
   pilot_key = @find(:pilot, @pilots, pilot) else fail :unknown_pilot
   @pilots.at(pilot_key).logbook.list_flights()
-}
-
-fn refuse_invalid(flights: [Flight], today: Date) fails Refusal {
-  claim succeeds == flights.all(flight => is_valid(flight, today))
-
-  if flights.any(flight => flight.reference.is_empty()) { fail :empty_reference }
-  for flight in flights { refuse_future(flight.entries, today) }
-}
-
-fn refuse_unowned(logbook: Logbook, reference: Str) fails Refusal {
-  claim succeeds == logbook.owns(reference)
-
-  if not logbook.flights.has(reference) { fail :unknown_flight(reference) }
-  if logbook.moved_away.has(reference) { fail :moved_away(reference) }
-}
-
-// A mistyped year would otherwise keep a pilot current, and silence the reminders, for years.
-fn refuse_future(entries: [Entry], today: Date) fails Refusal {
-  if entries.first_where(entry => entry.date > today) is some(entry) {
-    fail :entry_in_future(entry.date)
-  }
 }
 
 // True if the reminder is as it was, except that it has the logbook's lapse date.
