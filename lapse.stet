@@ -4,6 +4,8 @@ pub module
 
 must only panic explicitly
 
+part tracker/owners
+part tracker/reminders
 part tracker/refusals
 part tracker/ids
 
@@ -23,8 +25,6 @@ pub type Months = currency.Months
 pub type Window = currency.Window
 pub type Requirement = currency.Requirement
 pub type Privilege = currency.Privilege
-
-pub type Pilot { name: Text, logbook: Logbook = Logbook.new() }
 
 // What a reminder's action is told. `days_left` is 0 or less if the privilege has already lapsed.
 // `replaces` is the date in the reminder's last delivered notice, if this one's is earlier.
@@ -58,30 +58,10 @@ Undelivered is Shown {
   }
 }
 
-// `fired_for` is the lapse date in its last notice, so a new lapse date makes it pending again.
-pub type Reminder { lead: Days, notify: Notify, lapse_date: LapseDate?, fired_for: Date? }
-
-spec fn Reminder.is_pending(self) -> Bool { @lapse_date is some(date) and @fired_for != date }
-
 spec fn Reminder.is_due(self, today: Date) -> Bool {
   @is_pending()
     and @lapse_date is some(date)
     and time.epoch_day(date) - time.epoch_day(today) <= @lead
-}
-
-// True if the reminder has fired for this lapse date, or has moved on to a later one.
-spec fn Reminder.is_done_with(self, date: Date) -> Bool {
-  @lapse_date is some(lapse) and (date < lapse or (date == lapse and @fired_for == date))
-}
-
-// Returns the day that the reminder is set for, or none if it isn't pending.
-fn Reminder.fires_on(self) -> Date? {
-  claim (result is not none) == @is_pending()
-  claim if result is some(day) and @lapse_date is some(date) { days_between(day, date) == @lead }
-
-  lapse = try @lapse_date
-  if @fired_for == lapse { return none }
-  lapse.plus_days(-@lead) else panic("a lapse date is more than a lead from the calendar's start")
 }
 
 fn Reminder.fire(edit self, notice: Notice) fails NotSent {
@@ -90,8 +70,6 @@ fn Reminder.fire(edit self, notice: Notice) fails NotSent {
   @notify(notice)
   @fired_for = notice.lapse_date
 }
-
-pub data Pending { reminder: ReminderId, pilot: PilotId, privilege: PrivilegeId, fires_on: Date }
 
 // What a correction did to the pilot's lapse date for one privilege.
 pub data LapseChange { privilege: PrivilegeId, before: Date?, after: Date? }
@@ -209,21 +187,6 @@ pub unique type Tracker {
     }
   }
 
-// These three are true if a key finds just what it did in `was`, which may be nothing.
-spec fn Tracker.keeps_pilot(self, was: Tracker, key: Id<Pilot>) -> Bool {
-  identical(@pilots.get(key), was.pilots.get(key))
-}
-
-spec fn Tracker.keeps_privilege(self, was: Tracker, key: Id<Privilege>) -> Bool {
-  identical(@privileges.get(key), was.privileges.get(key))
-}
-
-spec fn Tracker.keeps_reminder(self, was: Tracker, key: Id<Reminder>) -> Bool {
-  identical(@reminders.get(key), was.reminders.get(key))
-    and @by_pilot.owner_of(key) == was.by_pilot.owner_of(key)
-    and @by_privilege.owner_of(key) == was.by_privilege.owner_of(key)
-}
-
 // True if nothing differs from `was` but these pilots' logbooks, and their reminders' lapse dates.
 spec fn Tracker.changed_only_logbooks(self, was: Tracker, pilots: [Id<Pilot>]) -> Bool {
   identical(self, Tracker { ..was, pilots: @pilots, reminders: @reminders })
@@ -249,31 +212,6 @@ pub fn Tracker.new() -> Tracker uses Random {
   claim result.pilots.size() == 0 and result.privileges.size() == 0 and result.reminders.size() == 0
 
   Tracker { number: clock.random_id(tracker_numbers) }
-}
-
-// Registers a pilot with an empty logbook. Two pilots may have the same name.
-pub fn Tracker.add_pilot(edit self, take name: Text) -> PilotId {
-  claim never panics
-  claim @has_pilot(result) and not (old self).has_pilot(result)
-  claim @pilots.at(result.key).name == name and @pilots.at(result.key).logbook.entries().is_empty()
-  claim @pilots.at(result.key).logbook.flights.is_empty()
-  claim every other: Id<Pilot> { other == result.key or @keeps_pilot(old self, other) }
-  claim identical(self, Tracker { ..old self, pilots: @pilots })
-
-  key = @pilots.add(Pilot { name })
-  @stamped(:pilot, key)
-}
-
-// Registers a privilege for all pilots. Entries that were logged earlier count toward it too.
-pub fn Tracker.add_privilege(edit self, take privilege: Privilege) -> PrivilegeId {
-  claim never panics
-  claim @has_privilege(result) and not (old self).has_privilege(result)
-  claim @privileges.at(result.key) == privilege
-  claim every other: Id<Privilege> { other == result.key or @keeps_privilege(old self, other) }
-  claim identical(self, Tracker { ..old self, privileges: @privileges })
-
-  key = @privileges.add(privilege)
-  @stamped(:privilege, key)
 }
 
 // Adds entries of any past dates, or today's, to a pilot's logbook, and moves that pilot's
@@ -715,105 +653,6 @@ pub fn Tracker.lapse_date(self, pilot: PilotId, privilege: PrivilegeId) -> Lapse
   @pilots.at(pilot_key).logbook.lapse_date(@privileges.at(privilege_key))
 }
 
-// Registers a reminder to call `notify` `lead` days before the pilot's privilege lapses, unless
-// its last notice named that date. After a restart, pass the lapse date in its last notice as
-// `fired_for`, so that the notice isn't sent again.
-pub fn Tracker.add_reminder(
-  edit self,
-  pilot: PilotId,
-  privilege: PrivilegeId,
-  lead: Days,
-  take notify: Notify,
-  fired_for: Date? = none,
-) -> ReminderId fails Refusal {
-  claim never panics
-  claim succeeds == (@has_pilot(pilot) and @has_privilege(privilege))
-  claim if fails { identical(self, old self) }
-  claim if succeeds {
-    @has_reminder(result)
-      and not (old self).has_reminder(result)
-      and @reminders.at(result.key).lead == lead
-      and identical(@reminders.at(result.key).notify, notify)
-      and @reminders.at(result.key).fired_for == fired_for
-      and @by_pilot.owner_of(result.key) == pilot.key
-      and @by_privilege.owner_of(result.key) == privilege.key
-  }
-
-  claim if succeeds {
-    every other: Id<Reminder> { other == result.key or @keeps_reminder(old self, other) }
-  }
-
-  claim identical(@pilots, old @pilots) and identical(@privileges, old @privileges)
-
-  lapse_date = @lapse_date(pilot, privilege)
-  reminder = @reminders.add(Reminder { lead, notify, lapse_date, fired_for })
-  @by_pilot.put(pilot.key, reminder)
-  @by_privilege.put(privilege.key, reminder)
-  @stamped(:reminder, reminder)
-}
-
-// True if this names a reminder and its owners, and the day that's its lead before the lapse.
-spec fn Tracker.is_set_for(self, pending: Pending) -> Bool {
-  key = pending.reminder.key
-  @has_reminder(pending.reminder)
-    and @has_pilot(pending.pilot)
-    and @has_privilege(pending.privilege)
-    and @by_pilot.owner_of(key) == pending.pilot.key
-    and @by_privilege.owner_of(key) == pending.privilege.key
-    and @reminders.at(key).lapse_date is some(lapse)
-    and time.epoch_day(pending.fires_on) == time.epoch_day(lapse) - @reminders.at(key).lead
-}
-
-// Lists the reminders that are set for a day, earliest first.
-pub fn Tracker.pending(self) -> List<Pending> {
-  claim never panics
-  claim every each in result {
-    @is_set_for(each) and @reminders.at(each.reminder.key).is_pending()
-  }
-
-  claim result.all_distinct(each => each.reminder)
-  claim every j in 0..result.size {
-    every i in 0..j { result[i].fires_on <= result[j].fires_on }
-  }
-
-  claim every reminder: Id<Reminder> {
-    if @reminders.has(reminder) and @reminders.at(reminder).is_pending() {
-      any each in result { each.reminder.key == reminder }
-    }
-  }
-
-  var pending = List<Pending>()
-  ids = @reminders.ids()
-  for at, reminder in ids {
-    invariant every other in ids[..at] {
-      if @reminders.at(other).is_pending() {
-        any each in pending { each.reminder.key == other }
-      }
-    }
-
-    invariant every each in pending {
-      @is_set_for(each)
-        and @reminders.at(each.reminder.key).is_pending()
-        and ids[..at].has(each.reminder.key)
-    }
-
-    invariant pending.all_distinct(each => each.reminder)
-
-    fires_on = @reminders.at(reminder).fires_on() else continue
-    pilot = @by_pilot.owner_of(reminder) else panic("every reminder has a pilot")
-    privilege = @by_privilege.owner_of(reminder) else panic("every reminder has a privilege")
-    pending.push(Pending {
-      reminder: @stamped(:reminder, reminder),
-      pilot: @stamped(:pilot, pilot),
-      privilege: @stamped(:privilege, privilege),
-      fires_on,
-    })
-  }
-
-  pending.sort_by(each => each.fires_on)
-  pending
-}
-
 spec fn Tracker.is_current_on(self, pilot: PilotId, privilege: PrivilegeId, day: Date) -> Bool {
   @has_pilot(pilot)
     and @has_privilege(privilege)
@@ -983,81 +822,4 @@ fn Tracker.notice(self, due: Pending, today: Date) -> Notice {
     days_left: days_between(today, lapse_date),
     replaces: if reminder.fired_for is some(told) and lapse_date < told { told } else { none },
   }
-}
-
-// Returns false if there was no such reminder.
-pub fn Tracker.remove_reminder(edit self, reminder: ReminderId) -> Bool {
-  claim never panics
-  claim result == (old self).has_reminder(reminder)
-  claim result or identical(self, old self)
-  claim not @has_reminder(reminder)
-  claim every other: Id<Reminder> { other == reminder.key or @keeps_reminder(old self, other) }
-  claim identical(@pilots, old @pilots) and identical(@privileges, old @privileges)
-
-  key = @find(:reminder, @reminders, reminder) else return false
-  @drop_reminder(key)
-  true
-}
-
-fn Tracker.drop_reminder(edit self, reminder: Id<Reminder>) {
-  _ = @by_pilot.remove_member(reminder)
-  _ = @by_privilege.remove_member(reminder)
-  _ = @reminders.remove(reminder)
-}
-
-// Removes a pilot, with their logbook and reminders. Returns false if there was no such pilot.
-pub fn Tracker.remove_pilot(edit self, pilot: PilotId) -> Bool {
-  claim never panics
-  claim result == (old self).has_pilot(pilot)
-  claim result or identical(self, old self)
-  claim not @has_pilot(pilot)
-  claim every other: Id<Pilot> { other == pilot.key or @keeps_pilot(old self, other) }
-  claim identical(@privileges, old @privileges)
-  claim every reminder: Id<Reminder> {
-    is_owned = result and (old @by_pilot).owner_of(reminder) == pilot.key
-    if is_owned { not @reminders.has(reminder) } else { @keeps_reminder(old self, reminder) }
-  }
-
-  key = @find(:pilot, @pilots, pilot) else return false
-  while @by_pilot.members_of(key).last() is some(reminder) {
-    decreases @by_pilot.members_of(key).size
-    invariant every other: Id<Reminder> {
-      @keeps_reminder(old self, other)
-        or ((old @by_pilot).owner_of(other) == key and not @reminders.has(other))
-    }
-
-    @drop_reminder(reminder)
-  }
-
-  _ = @pilots.remove(key)
-  true
-}
-
-// Removes a privilege, with every pilot's reminders for it. The logbooks keep their entries.
-// Returns false if there was no such privilege.
-pub fn Tracker.remove_privilege(edit self, privilege: PrivilegeId) -> Bool {
-  claim never panics
-  claim result == (old self).has_privilege(privilege)
-  claim result or identical(self, old self)
-  claim not @has_privilege(privilege)
-  claim every other: Id<Privilege> { other == privilege.key or @keeps_privilege(old self, other) }
-  claim identical(@pilots, old @pilots)
-  claim every reminder: Id<Reminder> {
-    is_owned = result and (old @by_privilege).owner_of(reminder) == privilege.key
-    if is_owned { not @reminders.has(reminder) } else { @keeps_reminder(old self, reminder) }
-  }
-
-  key = @find(:privilege, @privileges, privilege) else return false
-  while @by_privilege.members_of(key).last() is some(reminder) {
-    decreases @by_privilege.members_of(key).size
-    invariant every other: Id<Reminder> {
-      @keeps_reminder(old self, other)
-        or ((old @by_privilege).owner_of(other) == key and not @reminders.has(other))
-    }
-
-    @drop_reminder(reminder)
-  }
-
-  _ = @privileges.remove(key)
-  true
 }
