@@ -5,8 +5,10 @@ pub module
 must only panic explicitly
 
 part tracker/owners
+part tracker/logging
 part tracker/reminders
 part tracker/firing
+part tracker/changes
 part tracker/refusals
 part tracker/ids
 
@@ -143,123 +145,12 @@ pub unique type Tracker {
     }
   }
 
-// True if nothing differs from `was` but these pilots' logbooks, and their reminders' lapse dates.
-spec fn Tracker.changed_only_logbooks(self, was: Tracker, pilots: [Id<Pilot>]) -> Bool {
-  identical(self, Tracker { ..was, pilots: @pilots, reminders: @reminders })
-    and (every pilot in pilots {
-      @pilots.has(pilot)
-        and was.pilots.has(pilot)
-        and @pilots.at(pilot).name == was.pilots.at(pilot).name
-    })
-    and (every other: Id<Pilot> { pilots.has(other) or @keeps_pilot(was, other) })
-    and every key: Id<Reminder> {
-      if was.by_pilot.owner_of(key) is some(owner) and pilots.has(owner) {
-        now = @reminders.at(key)
-        identical(now, Reminder { ..was.reminders.at(key), lapse_date: now.lapse_date })
-      } else {
-        @keeps_reminder(was, key)
-      }
-    }
-}
-
 // Its number is random, since nothing else tells a tracker from the one before a restart.
 pub fn Tracker.new() -> Tracker uses Random {
   claim never panics
   claim result.pilots.size() == 0 and result.privileges.size() == 0 and result.reminders.size() == 0
 
   Tracker { number: clock.random_id(tracker_numbers) }
-}
-
-// Adds entries of any past dates, or today's, to a pilot's logbook, and moves that pilot's
-// reminders to match. They have no reference, so they can't be corrected. Adding any reads the
-// whole logbook, so pass a long history in one call.
-pub fn Tracker.log(edit self, pilot: PilotId, entries: [Entry], today: Date) fails Refusal {
-  claim never panics
-  claim succeeds == ((old self).has_pilot(pilot) and entries.all(entry => entry.date <= today))
-  claim if fails { identical(self, old self) }
-  claim if succeeds {
-    was = (old @pilots).at(pilot.key).logbook
-    now = @pilots.at(pilot.key).logbook
-    @changed_only_logbooks(old self, [pilot.key])
-      and now.unreferenced == was.unreferenced + entries
-      and identical(now.flights, was.flights)
-      and identical(now.moved_away, was.moved_away)
-  }
-
-  // A lapse date only moves later, and that sets a reminder again. The exception is a `fired_for`
-  // that's ahead of the logbook, after a restart or a correction, since the date may have just
-  // caught up.
-  claim every reminder: Id<Reminder> {
-    if (old @reminders).has(reminder) {
-      was = (old @reminders).at(reminder)
-      now = @reminders.at(reminder)
-      is_ahead = not currency.is_no_earlier(was.lapse_date, was.fired_for)
-      now.lapse_date == was.lapse_date
-        or (currency.is_no_earlier(now.lapse_date, was.lapse_date)
-          and (now.is_pending() or is_ahead))
-    }
-  }
-
-  // Only a new lapse date sets a reminder again.
-  claim every reminder: Id<Reminder> {
-    if (old @reminders).has(reminder) {
-      was = (old @reminders).at(reminder)
-      now = @reminders.at(reminder)
-      if now.lapse_date == was.lapse_date { now.is_pending() == was.is_pending() }
-    }
-  }
-
-  pilot_key = @find(:pilot, @pilots, pilot) else fail :unknown_pilot
-  refuse_future(entries, today)
-  if entries.is_empty() { return }
-  edit logbook = @pilots.at(pilot_key).logbook
-  logbook.add_entries(entries)
-  affected = @by_pilot.members_of(pilot_key)
-  move_reminders(edit @reminders, affected, @by_privilege, @privileges, logbook)
-}
-
-// Adds the flights whose references are new to a pilot's logbook, and moves that pilot's reminders
-// to match. Any other flight changes nothing. Returns the references that were sent with entries
-// other than those held, each once. A flight is added with its `has_moved_away`, so logging what
-// `flights` listed restores that too.
-pub fn Tracker.log_flights(edit self, pilot: PilotId, flights: [Flight], today: Date) -> List<Text>
-    fails Refusal {
-  claim never panics
-  claim succeeds
-    == ((old self).has_pilot(pilot)
-      and flights.all(flight => is_valid(flight, today))
-      and every flight in flights { not flight.has_moved_away or flight.entries.size == 0 })
-
-  claim if fails { identical(self, old self) }
-  claim if succeeds {
-    logbook = @pilots.at(pilot.key).logbook
-    @changed_only_logbooks(old self, [pilot.key])
-      and logbook.has_added((old @pilots).at(pilot.key).logbook, flights)
-      and result.all_distinct(reference => reference)
-      and every reference: Text {
-        result.has(reference) == logbook.disputes(flights, reference)
-      }
-  }
-
-  pilot_key = @find(:pilot, @pilots, pilot) else fail :unknown_pilot
-  refuse_invalid(flights, today)
-  if flights.first_where(flight => flight.is_marked_with_entries()) is some(flight) {
-    fail :marked_with_entries(flight.reference)
-  }
-
-  edit logbook = @pilots.at(pilot_key).logbook
-  held = logbook.flights.size
-  disputed = logbook.add_flights(flights)
-  if logbook.flights.size == held { return disputed }
-  affected = @by_pilot.members_of(pilot_key)
-  move_reminders(edit @reminders, affected, @by_privilege, @privileges, logbook)
-  prove every key: Id<Reminder> {
-    if (old @reminders).get(key) is some(was) {
-      currency.is_no_earlier(@reminders.at(key).lapse_date, was.lapse_date)
-    }
-  }
-
-  disputed
 }
 
 spec fn Tracker.reports(self, changes: [LapseChange], was: Logbook, now: Logbook) -> Bool {
@@ -527,90 +418,4 @@ fn Tracker.changes(self, before: [LapseDate?], after: [LapseDate?]) -> List<Laps
   }
 
   changes
-}
-
-// Lists a pilot's flights as they stand, in the order that they arrived. That includes those that
-// are withdrawn or have moved away.
-pub fn Tracker.flights(self, pilot: PilotId) -> List<Flight> fails Refusal {
-  claim never panics
-  claim succeeds == @has_pilot(pilot)
-  claim if succeeds { @pilots.at(pilot.key).logbook.is_listed_as(result) }
-
-  pilot_key = @find(:pilot, @pilots, pilot) else fail :unknown_pilot
-  @pilots.at(pilot_key).logbook.list_flights()
-}
-
-// True if the reminder is as it was, except that it has the logbook's lapse date.
-spec fn is_moved(
-  reminders: IdMap<Reminder>,
-  was: IdMap<Reminder>,
-  key: Id<Reminder>,
-  by_privilege: Groups<Privilege, Reminder>,
-  privileges: IdMap<Privilege>,
-  logbook: Logbook,
-) -> Bool {
-  reminders.get(key) is some(now)
-    and was.get(key) is some(before)
-    and identical(now, Reminder { ..before, lapse_date: now.lapse_date })
-    and by_privilege.owner_of(key) is some(privilege)
-    and privileges.has(privilege)
-    and now.lapse_date == logbook.lapse_date(privileges.at(privilege))
-}
-
-// Gives the affected reminders the lapse dates of a logbook that has changed. It takes a tracker's
-// fields, since the tracker's claims don't hold until it returns.
-fn move_reminders(
-  edit reminders: IdMap<Reminder>,
-  affected: [Id<Reminder>],
-  by_privilege: Groups<Privilege, Reminder>,
-  privileges: IdMap<Privilege>,
-  logbook: Logbook,
-) {
-  proved require every key in affected {
-    reminders.has(key)
-      and by_privilege.owner_of(key) is some(privilege)
-      and privileges.has(privilege)
-  }
-
-  claim every key: Id<Reminder> {
-    if affected.has(key) {
-      is_moved(reminders, old reminders, key, by_privilege, privileges, logbook)
-    } else {
-      identical(reminders.get(key), (old reminders).get(key))
-    }
-  }
-
-  for at, reminder in affected {
-    invariant every key: Id<Reminder> {
-      if affected[..at].has(key) {
-        is_moved(reminders, old reminders, key, by_privilege, privileges, logbook)
-      } else {
-        identical(reminders.get(key), (old reminders).get(key))
-      }
-    }
-
-    privilege = by_privilege.owner_of(reminder) else panic("every reminder has a privilege")
-    reminders.at(reminder).lapse_date = logbook.lapse_date(privileges.at(privilege))
-  }
-}
-
-// Returns the day after the last one on which the pilot is current, which may have passed, or none
-// if they have never been current.
-pub fn Tracker.lapse_date(self, pilot: PilotId, privilege: PrivilegeId) -> LapseDate?
-    fails Refusal {
-  claim never panics
-  claim succeeds == (@has_pilot(pilot) and @has_privilege(privilege))
-  claim if succeeds {
-    result == @pilots.at(pilot.key).logbook.lapse_date(@privileges.at(privilege.key))
-  }
-
-  pilot_key = @find(:pilot, @pilots, pilot) else fail :unknown_pilot
-  privilege_key = @find(:privilege, @privileges, privilege) else fail :unknown_privilege
-  @pilots.at(pilot_key).logbook.lapse_date(@privileges.at(privilege_key))
-}
-
-spec fn Tracker.is_current_on(self, pilot: PilotId, privilege: PrivilegeId, day: Date) -> Bool {
-  @has_pilot(pilot)
-    and @has_privilege(privilege)
-    and @privileges.at(privilege.key).is_current_on(@pilots.at(pilot.key).logbook.entries(), day)
 }

@@ -1,0 +1,76 @@
+// Keeping a pilot's reminders in step with their logbook.
+
+part of lapse
+
+// True if nothing differs from `was` but these pilots' logbooks, and their reminders' lapse dates.
+spec fn Tracker.changed_only_logbooks(self, was: Tracker, pilots: [Id<Pilot>]) -> Bool {
+  identical(self, Tracker { ..was, pilots: @pilots, reminders: @reminders })
+    and (every pilot in pilots {
+      @pilots.has(pilot)
+        and was.pilots.has(pilot)
+        and @pilots.at(pilot).name == was.pilots.at(pilot).name
+    })
+    and (every other: Id<Pilot> { pilots.has(other) or @keeps_pilot(was, other) })
+    and every key: Id<Reminder> {
+      if was.by_pilot.owner_of(key) is some(owner) and pilots.has(owner) {
+        now = @reminders.at(key)
+        identical(now, Reminder { ..was.reminders.at(key), lapse_date: now.lapse_date })
+      } else {
+        @keeps_reminder(was, key)
+      }
+    }
+}
+
+// True if the reminder is as it was, except that it has the logbook's lapse date.
+spec fn is_moved(
+  reminders: IdMap<Reminder>,
+  was: IdMap<Reminder>,
+  key: Id<Reminder>,
+  by_privilege: Groups<Privilege, Reminder>,
+  privileges: IdMap<Privilege>,
+  logbook: Logbook,
+) -> Bool {
+  reminders.get(key) is some(now)
+    and was.get(key) is some(before)
+    and identical(now, Reminder { ..before, lapse_date: now.lapse_date })
+    and by_privilege.owner_of(key) is some(privilege)
+    and privileges.has(privilege)
+    and now.lapse_date == logbook.lapse_date(privileges.at(privilege))
+}
+
+// Gives the affected reminders the lapse dates of a logbook that has changed. It takes a tracker's
+// fields, since the tracker's claims don't hold until it returns.
+fn move_reminders(
+  edit reminders: IdMap<Reminder>,
+  affected: [Id<Reminder>],
+  by_privilege: Groups<Privilege, Reminder>,
+  privileges: IdMap<Privilege>,
+  logbook: Logbook,
+) {
+  proved require every key in affected {
+    reminders.has(key)
+      and by_privilege.owner_of(key) is some(privilege)
+      and privileges.has(privilege)
+  }
+
+  claim every key: Id<Reminder> {
+    if affected.has(key) {
+      is_moved(reminders, old reminders, key, by_privilege, privileges, logbook)
+    } else {
+      identical(reminders.get(key), (old reminders).get(key))
+    }
+  }
+
+  for at, reminder in affected {
+    invariant every key: Id<Reminder> {
+      if affected[..at].has(key) {
+        is_moved(reminders, old reminders, key, by_privilege, privileges, logbook)
+      } else {
+        identical(reminders.get(key), (old reminders).get(key))
+      }
+    }
+
+    privilege = by_privilege.owner_of(reminder) else panic("every reminder has a privilege")
+    reminders.at(reminder).lapse_date = logbook.lapse_date(privileges.at(privilege))
+  }
+}
