@@ -8,7 +8,9 @@ part tracker/owners
 part tracker/logging
 part tracker/reminders
 part tracker/firing
+part tracker/corrections
 part tracker/changes
+part tracker/reports
 part tracker/refusals
 part tracker/ids
 
@@ -28,12 +30,6 @@ pub type Months = currency.Months
 pub type Window = currency.Window
 pub type Requirement = currency.Requirement
 pub type Privilege = currency.Privilege
-
-// What a correction did to the pilot's lapse date for one privilege.
-pub data LapseChange { privilege: PrivilegeId, before: Date?, after: Date? }
-
-// What moving a flight did to one of the two pilots' lapse dates.
-pub data PilotLapseChange { pilot: PilotId, privilege: PrivilegeId, before: Date?, after: Date? }
 
 // One operator's pilots, privileges and reminders. It can't be copied, since a copy would send the
 // same notices again, miss later entries and give out the same ids.
@@ -151,271 +147,4 @@ pub fn Tracker.new() -> Tracker uses Random {
   claim result.pilots.size() == 0 and result.privileges.size() == 0 and result.reminders.size() == 0
 
   Tracker { number: clock.random_id(tracker_numbers) }
-}
-
-spec fn Tracker.reports(self, changes: [LapseChange], was: Logbook, now: Logbook) -> Bool {
-  changes.all_distinct(change => change.privilege)
-    and (every change in changes {
-      @has_privilege(change.privilege)
-        and change.before == was.lapse_date(@privileges.at(change.privilege.key))
-        and change.after == now.lapse_date(@privileges.at(change.privilege.key))
-        and change.before != change.after
-    })
-    and every key: Id<Privilege> {
-      if @privileges.get(key) is some(privilege)
-          and was.lapse_date(privilege) != now.lapse_date(privilege) {
-        any change in changes { change.privilege.key == key }
-      }
-    }
-}
-
-// Replaces all the entries of the pilot's flight with this reference, and moves that pilot's
-// reminders to match. Giving no entries withdraws it. Returns each privilege whose lapse date
-// changed for the pilot, whether or not it has a reminder. It can't change a flight that has moved
-// away, or mark one as that.
-pub fn Tracker.correct_flight(
-  edit self,
-  pilot: PilotId,
-  flight: Flight,
-  today: Date,
-) -> List<LapseChange> fails Refusal {
-  claim never panics
-  claim succeeds
-    == ((old self).has_pilot(pilot)
-      and is_valid(flight, today)
-      and (old @pilots).at(pilot.key).logbook.flights.has(flight.reference)
-      and not (old @pilots).at(pilot.key).logbook.moved_away.has(flight.reference)
-      and not flight.has_moved_away)
-
-  claim if fails { identical(self, old self) }
-  claim if succeeds {
-    @changed_only_logbooks(old self, [pilot.key])
-      and @pilots.at(pilot.key).logbook.has_corrected((old @pilots).at(pilot.key).logbook, flight)
-  }
-
-  // Every lapse date that it changes is reported, once and truly, and nothing else is.
-  claim if succeeds {
-    @reports(result, (old @pilots).at(pilot.key).logbook, @pilots.at(pilot.key).logbook)
-  }
-
-  // Nobody's currency is cut short without the club being told.
-  claim if succeeds {
-    every privilege: PrivilegeId {
-      every day: Date {
-        was_current = (old self).is_current_on(pilot, privilege, day)
-        if was_current and not result.any(change => change.privilege == privilege) {
-          @lapse_date(pilot, privilege) is some(lapse) and day < lapse
-        }
-      }
-    }
-  }
-
-  pilot_key = @find(:pilot, @pilots, pilot) else fail :unknown_pilot
-  refuse_invalid([flight], today)
-  refuse_unowned(@pilots.at(pilot_key).logbook, flight.reference)
-  if flight.has_moved_away { fail :marked_by_correction(flight.reference) }
-  if @pilots.at(pilot_key).logbook.flights[flight.reference] == flight.entries { return [] }
-  @correct(pilot_key, flight)
-}
-
-// Makes a correction that has been checked, and returns the lapse dates that it changed.
-fn Tracker.correct(edit self, pilot: Id<Pilot>, flight: Flight) -> List<LapseChange> {
-  proved require @pilots.has(pilot) and @pilots.at(pilot).logbook.owns(flight.reference)
-  proved require not flight.is_marked_with_entries()
-
-  claim @changed_only_logbooks(old self, [pilot])
-  claim @pilots.at(pilot).logbook.has_corrected((old @pilots).at(pilot).logbook, flight)
-  claim @reports(result, (old @pilots).at(pilot).logbook, @pilots.at(pilot).logbook)
-
-  before = @lapse_dates(pilot)
-  edit logbook = @pilots.at(pilot).logbook
-  logbook.correct(flight)
-  affected = @by_pilot.members_of(pilot)
-  move_reminders(edit @reminders, affected, @by_privilege, @privileges, logbook)
-  @changes(before, @lapse_dates(pilot))
-}
-
-spec fn Tracker.lapse_of(self, pilot: Id<Pilot>, privilege: Id<Privilege>) -> LapseDate? {
-  (try @pilots.get(pilot)).logbook.lapse_date(try @privileges.get(privilege))
-}
-
-// Moves a flight to the end of another pilot's flights, and both pilots' reminders to match. The
-// first pilot keeps its reference, marked as moved away, so that nothing can make it count for
-// both. The second can't have that reference, unless it has moved away from them. Returns each
-// lapse date that changed for either pilot, whether or not it has a reminder.
-pub fn Tracker.move_flight(
-  edit self,
-  from: PilotId,
-  reference: Str,
-  to: PilotId,
-) -> List<PilotLapseChange> fails Refusal {
-  claim never panics
-  claim Reminder.fire never called
-  claim succeeds
-    == ((old self).has_pilot(from)
-      and (old self).has_pilot(to)
-      and from != to
-      and reference.size > 0
-      and (old @pilots).at(from.key).logbook.flights.has(reference)
-      and not (old @pilots).at(from.key).logbook.moved_away.has(reference)
-      and if (old @pilots).at(to.key).logbook.flights.has(reference) {
-        (old @pilots).at(to.key).logbook.moved_away.has(reference)
-      })
-
-  claim if fails { identical(self, old self) }
-  claim if succeeds {
-    first = (old @pilots).at(from.key).logbook
-    second = (old @pilots).at(to.key).logbook
-    moved = Flight { reference, entries: first.flights[reference] }
-    left = Flight { reference, entries: [], has_moved_away: true }
-    @changed_only_logbooks(old self, [from.key, to.key])
-      and @pilots.at(from.key).logbook.has_corrected(first, left)
-      and @pilots.at(to.key).logbook.has_received(second, moved)
-  }
-
-  // Every lapse date that it changes is reported, once and truly, and nothing else is.
-  claim if succeeds {
-    result.all_distinct(change => (change.pilot, change.privilege)) and every change in result {
-      @has_pilot(change.pilot)
-        and @has_privilege(change.privilege)
-        and change.before == (old self).lapse_of(change.pilot.key, change.privilege.key)
-        and change.after == @lapse_of(change.pilot.key, change.privilege.key)
-        and change.before != change.after
-    }
-  }
-
-  claim if succeeds {
-    every pilot: Id<Pilot> {
-      every privilege: Id<Privilege> {
-        if (old self).lapse_of(pilot, privilege) != @lapse_of(pilot, privilege) {
-          any change in result {
-            change.pilot.key == pilot and change.privilege.key == privilege
-          }
-        }
-      }
-    }
-  }
-
-  // Nobody but the first pilot loses currency, or can be told of a lapse date again.
-  claim every key: Id<Pilot> {
-    if key != from.key and (old @pilots).get(key) is some(was) and @pilots.get(key) is some(now) {
-      every privilege: Privilege {
-        currency.is_no_earlier(now.logbook.lapse_date(privilege), was.logbook.lapse_date(privilege))
-      }
-    }
-  }
-
-  claim every key: Id<Reminder> {
-    if (old @reminders).has(key) and @reminders.has(key) and @by_pilot.owner_of(key) != from.key {
-      every date: Date {
-        if (old @reminders).at(key).is_done_with(date) { @reminders.at(key).is_done_with(date) }
-      }
-    }
-  }
-
-  // Nobody gets back a flight that has moved away, unless it's this one and they're its new pilot.
-  claim every key: Id<Pilot> {
-    if (old @pilots).get(key) is some(was) and @pilots.get(key) is some(now) {
-      every other: Text {
-        if was.logbook.moved_away.has(other) and not now.logbook.moved_away.has(other) {
-          key == to.key and other == reference
-        }
-      }
-    }
-  }
-
-  // No entry is lost, or comes to count twice.
-  claim if succeeds {
-    every entry: Entry {
-      @pilots.at(from.key).logbook.copies_of(entry) + @pilots.at(to.key).logbook.copies_of(entry)
-        == (old @pilots).at(from.key).logbook.copies_of(entry)
-          + (old @pilots).at(to.key).logbook.copies_of(entry)
-    }
-  }
-
-  from_key = @find(:pilot, @pilots, from) else fail :unknown_pilot
-  to_key = @find(:pilot, @pilots, to) else fail :unknown_pilot
-  if from_key == to_key { fail :same_pilot }
-  if reference.is_empty() { fail :empty_reference }
-  refuse_unowned(@pilots.at(from_key).logbook, reference)
-  if @pilots.at(to_key).logbook.owns(reference) { fail :reference_in_use(reference) }
-
-  flight = Flight { reference, entries: @pilots.at(from_key).logbook.flights[reference] }
-  lost = @correct(from_key, Flight { reference, entries: [], has_moved_away: true })
-  gained = @receive(to_key, flight)
-  for_pilot(from, lost) + for_pilot(to, gained)
-}
-
-// Gives a pilot a flight that was another's, and returns the lapse dates that it changed.
-fn Tracker.receive(edit self, pilot: Id<Pilot>, flight: Flight) -> List<LapseChange> {
-  proved require @pilots.has(pilot) and not flight.has_moved_away
-  proved require not @pilots.at(pilot).logbook.owns(flight.reference)
-
-  claim @changed_only_logbooks(old self, [pilot])
-  claim @pilots.at(pilot).logbook.has_received((old @pilots).at(pilot).logbook, flight)
-  claim @reports(result, (old @pilots).at(pilot).logbook, @pilots.at(pilot).logbook)
-
-  before = @lapse_dates(pilot)
-  edit logbook = @pilots.at(pilot).logbook
-  logbook.receive(flight)
-  affected = @by_pilot.members_of(pilot)
-  move_reminders(edit @reminders, affected, @by_privilege, @privileges, logbook)
-  @changes(before, @lapse_dates(pilot))
-}
-
-fn for_pilot(pilot: PilotId, changes: [LapseChange]) -> List<PilotLapseChange> {
-  changes.map(LapseChange { privilege, before, after } => {
-    PilotLapseChange { pilot, privilege, before, after }
-  })
-}
-
-spec fn Tracker.are_dates_of(self, dates: [LapseDate?], logbook: Logbook) -> Bool {
-  dates.size == @privileges.size()
-    and every at, privilege in @privileges.values { dates[at] == logbook.lapse_date(privilege) }
-}
-
-// Returns the pilot's lapse date for each privilege, in the order of `@privileges.values`.
-fn Tracker.lapse_dates(self, pilot: Id<Pilot>) -> List<LapseDate?> {
-  proved require @pilots.has(pilot)
-
-  claim @are_dates_of(result, @pilots.at(pilot).logbook)
-
-  @privileges.values.map(privilege => @pilots.at(pilot).logbook.lapse_date(privilege))
-}
-
-fn Tracker.changes(self, before: [LapseDate?], after: [LapseDate?]) -> List<LapseChange> {
-  proved require before.size == @privileges.size() and after.size == @privileges.size()
-
-  claim every was: Logbook {
-    every now: Logbook {
-      if @are_dates_of(before, was) and @are_dates_of(after, now) { @reports(result, was, now) }
-    }
-  }
-
-  var changes = List<LapseChange>()
-  ids = @privileges.ids()
-  for at, key in ids {
-    invariant changes.all_distinct(change => change.privilege)
-    invariant every change in changes {
-      @has_privilege(change.privilege)
-        and @privileges.position_of(change.privilege.key) < at
-        and change.before == before[@privileges.position_of(change.privilege.key)]
-        and change.after == after[@privileges.position_of(change.privilege.key)]
-        and change.before != change.after
-    }
-
-    invariant every i in 0..at {
-      before[i] == after[i] or any change in changes { change.privilege.key == ids[i] }
-    }
-
-    if before[at] != after[at] {
-      changes.push(LapseChange {
-        privilege: @stamped(:privilege, key),
-        before: before[at],
-        after: after[at],
-      })
-    }
-  }
-
-  changes
 }
