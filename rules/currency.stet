@@ -1,9 +1,6 @@
 // Works out from a logbook when a privilege lapses.
 
-part laws
-
 import time { Date }
-import ./logbook { Logbook }
 
 // A window or a lead is at most a century, and an entry is more than a century from either end of
 // the calendar. So every lapse date and every reminder's date is one that a Date can hold.
@@ -41,7 +38,7 @@ pub spec fn Privilege.is_current_on(self, logbook: [Entry], day: Date) -> Bool {
   every requirement in @requirements { requirement.total_on(logbook, day) >= requirement.count }
 }
 
-spec fn Requirement.total_on(self, logbook: [Entry], day: Date) -> Int {
+pub spec fn Requirement.total_on(self, logbook: [Entry], day: Date) -> Int {
   logbook.sum(entry => @counted_on(entry, day))
 }
 
@@ -60,6 +57,11 @@ spec fn Window.covers(self, flown: Date, day: Date) -> Bool {
 spec fn is_before(day: Date, lapse: Date?) -> Bool { lapse is some(date) and day < date }
 
 pub spec fn day_before(day: Date) -> Date { time.date_of_epoch_day(time.epoch_day(day) - 1) }
+
+// True if `later` is the same lapse date as `earlier`, or a better one for the pilot.
+pub spec fn is_no_earlier(later: Date?, earlier: Date?) -> Bool {
+  if earlier is some(was) { later is some(now) and was <= now }
+}
 
 // Every entry has expired by this day.
 const last_day = Date { year: 9999, month: 12, day: 31 }
@@ -174,6 +176,21 @@ fn Requirement.tally(self, unreferenced: [Entry], flights: Flights) -> Tally {
   }
 
   Tally { needed: @count, window: @window, credits, totals }
+}
+
+// A total can be added up a flight at a time.
+pub proof fn total_by_flights(
+  need: Requirement,
+  unreferenced: [Entry],
+  flights: Flights,
+  day: Date,
+) {
+  spec each = flights.values()
+
+  claim need.total_on(all_entries(unreferenced, flights), day)
+    == need.total_on(unreferenced, day) + each.sum(entries => need.total_on(entries, day))
+
+  sum_by_pieces(each.flat_map(entries => entries), each, entry => need.counted_on(entry, day))
 }
 
 // Of the entries dated before `cutoff`, takes the newest that add up to the count, and returns the

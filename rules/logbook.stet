@@ -1,6 +1,9 @@
 // One pilot's record of what they've flown.
 
-import ./currency { Entry, Flights, LapseDate, Privilege }
+part logbook_laws
+
+import time { Date }
+import ./currency { Entry, Flights, LapseDate, Privilege, Requirement, is_no_earlier }
 
 // Entries under a reference that the club chooses. A flight with no entries is withdrawn, unless
 // it has moved away to another pilot.
@@ -64,9 +67,9 @@ pub fn Logbook.list_flights(self) -> List<Flight> {
 
 pub fn Logbook.add_entries(edit self, entries: [Entry]) {
   claim every privilege: Privilege {
-    currency.is_no_earlier(@lapse_date(privilege), (old self).lapse_date(privilege))
+    is_no_earlier(@lapse_date(privilege), (old self).lapse_date(privilege))
   } by {
-    currency.entries_only_extend(privilege, old self, self)
+    entries_only_extend(privilege, old self, self)
   }
 
   @unreferenced.extend(entries)
@@ -116,9 +119,9 @@ pub fn Logbook.add_flights(edit self, sent: [Flight]) -> List<Text> {
   claim every reference: Text { result.has(reference) == @disputes(sent, reference) }
   claim result.all_distinct(reference => reference)
   claim every privilege: Privilege {
-    currency.is_no_earlier(@lapse_date(privilege), (old self).lapse_date(privilege))
+    is_no_earlier(@lapse_date(privilege), (old self).lapse_date(privilege))
   } by {
-    currency.entries_only_extend(privilege, old self, self)
+    entries_only_extend(privilege, old self, self)
   }
 
   var disputed = Set<Text>()
@@ -176,7 +179,7 @@ pub fn Logbook.receive(edit self, flight: Flight) {
 
   claim @has_received(old self, flight)
   claim every privilege: Privilege {
-    currency.is_no_earlier(@lapse_date(privilege), (old self).lapse_date(privilege))
+    is_no_earlier(@lapse_date(privilege), (old self).lapse_date(privilege))
   }
 
   @moved_away.swap_remove(flight.reference)
@@ -186,63 +189,10 @@ pub fn Logbook.receive(edit self, flight: Flight) {
   @flights[flight.reference] = flight.entries
 
   prove every privilege: Privilege {
-    currency.is_no_earlier(@lapse_date(privilege), (old self).lapse_date(privilege))
+    is_no_earlier(@lapse_date(privilege), (old self).lapse_date(privilege))
   } by {
-    currency.tidied_entries_only_extend(privilege, old self, kept, self)
+    tidied_entries_only_extend(privilege, old self, kept, self)
   }
-}
-
-// Dropping a flight that has moved away leaves every entry, and the other references in order.
-proof fn dropping_moved_away(was: Logbook, now: Logbook, reference: Text) {
-  spec all = was.flights.entry_list()
-  spec kept = now.flights.entry_list()
-
-  require not was.owns(reference), identical(now.unreferenced, was.unreferenced)
-  require identical(kept, all.filter(each => each.key != reference))
-
-  claim identical(now.entries(), was.entries())
-  claim now.flights.keys() == was.flights.keys().filter(other => other != reference)
-
-  filter_flat_map(all, each => each.key != reference, each => each.value)
-  flat_map_same(all, each => each.value, was.flights.values(), entries => entries)
-  flat_map_same(kept, each => each.value, now.flights.values(), entries => entries)
-  keys_of_filter(all, reference)
-}
-
-proof fn keys_of_filter(all: [MapEntry<Text, List<Entry>>], reference: Text) {
-  claim all.filter(each => each.key != reference).map(each => each.key)
-    == all.map(each => each.key).filter(other => other != reference)
-}
-
-// Logging a logbook's list of flights to one that has none restores them, and disputes none.
-pub proof fn listing_restores(saved: Logbook, empty: Logbook, restored: Logbook, list: [Flight]) {
-  require saved.is_listed_as(list), empty.flights.is_empty(), restored.has_added(empty, list)
-
-  claim restored.is_listed_as(list)
-  claim every reference: Text {
-    restored.moved_away.has(reference) == saved.moved_away.has(reference)
-  }
-
-  claim every reference: Text { not restored.disputes(list, reference) }
-
-  restores_first(empty, restored, list, list.size)
-  prove restored.flights.size == list.size by {
-    prove if restored.flights.size > list.size {
-      first_place(list, restored.flights.keys()[list.size]) < list.size
-    }
-  }
-}
-
-// If no reference is repeated, the first `count` flights are added in the places that they had.
-proof fn restores_first(empty: Logbook, restored: Logbook, list: [Flight], count: Int) {
-  spec references = restored.flights.keys()
-
-  require empty.flights.is_empty(), restored.has_added(empty, list), 0 <= count <= list.size
-  require every i in 0..list.size { first_place(list, list[i].reference) == i }
-
-  claim count <= references.size and every i in 0..count { references[i] == list[i].reference }
-
-  if count > 0 { restores_first(empty, restored, list, count - 1) }
 }
 
 // True if the two have the same entries, in any order. The sizes are compared first, so that many
