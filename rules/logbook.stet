@@ -191,7 +191,7 @@ pub fn Logbook.receive(edit self, flight: Flight) {
   prove every privilege: Privilege {
     is_no_earlier(@lapse_date(privilege), (old self).lapse_date(privilege))
   } by {
-    tidied_entries_only_extend(privilege, old self, kept, self)
+    entries_only_extend_after_drop(privilege, old self, kept, self)
   }
 }
 

@@ -9,17 +9,18 @@ proof fn entries_only_extend(privilege: Privilege, logbook: Logbook, longer: Log
 
   claim is_no_earlier(longer.lapse_date(privilege), logbook.lapse_date(privilege))
 
-  tidied_entries_only_extend(privilege, logbook, logbook, longer)
+  entries_only_extend_after_drop(privilege, logbook, logbook, longer)
 }
 
-// That still holds if the logbook is first tidied in a way that keeps its entries.
-proof fn tidied_entries_only_extend(
+// That still holds if a flight that has moved away is dropped first, as `receive` does. `remaining`
+// is the logbook without that flight, so it has the same entries.
+proof fn entries_only_extend_after_drop(
   privilege: Privilege,
   logbook: Logbook,
-  tidied: Logbook,
+  remaining: Logbook,
   longer: Logbook,
 ) {
-  require identical(tidied.entries(), logbook.entries()), tidied.is_start_of(longer)
+  require identical(remaining.entries(), logbook.entries()), remaining.is_start_of(longer)
 
   claim is_no_earlier(longer.lapse_date(privilege), logbook.lapse_date(privilege))
 
@@ -28,7 +29,7 @@ proof fn tidied_entries_only_extend(
       requirement.total_on(logbook.entries(), day) <= requirement.total_on(longer.entries(), day)
     }
   } by {
-    totals_only_grow(requirement, tidied, longer, day)
+    totals_only_grow(requirement, remaining, longer, day)
   }
 
   lapses_no_earlier(privilege, logbook, longer)

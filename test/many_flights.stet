@@ -53,8 +53,8 @@ fn run() {
     entries: List.filled(size, Entry { date: today, activity: "landing" }),
   }
 
-  moved = LapseChange { privilege: privileges[0], before: on_day(80), after: on_day(90) }
-  check("a correction", tracker.correct_flight(ann, long, today) == [moved])
+  extended = LapseChange { privilege: privileges[0], before: on_day(80), after: on_day(90) }
+  check("a correction", tracker.correct_flight(ann, long, today) == [extended])
   short_resends = List.filled(size, flights[0])
   check(
     "resends of a long flight",

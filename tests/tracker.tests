@@ -83,7 +83,7 @@ fn schedule(tracker: Tracker) -> List<(lapse.ReminderId, Text)> {
   tracker.pending().map(each => (each.reminder, "{each.fires_on}"))
 }
 
-test "a late entry moves every pending reminder for its privilege" {
+test "a late entry reschedules every pending reminder for its privilege" {
   runs.keeping(() => {
     var tracker = Tracker.new()
     ann = tracker.add_pilot("Ann")

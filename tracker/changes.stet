@@ -22,7 +22,7 @@ spec fn Tracker.changed_only_logbooks(self, was: Tracker, pilots: [Id<Pilot>]) -
 }
 
 // True if the reminder is as it was, except that it has the logbook's lapse date.
-spec fn is_moved(
+spec fn is_rescheduled(
   reminders: IdMap<Reminder>,
   was: IdMap<Reminder>,
   key: Id<Reminder>,
@@ -40,7 +40,7 @@ spec fn is_moved(
 
 // Gives the affected reminders the lapse dates of a logbook that has changed. It takes a tracker's
 // fields, since the tracker's claims don't hold until it returns.
-fn move_reminders(
+fn reschedule(
   edit reminders: IdMap<Reminder>,
   affected: [Id<Reminder>],
   by_privilege: Groups<Privilege, Reminder>,
@@ -55,7 +55,7 @@ fn move_reminders(
 
   claim every key: Id<Reminder> {
     if affected.has(key) {
-      is_moved(reminders, old reminders, key, by_privilege, privileges, logbook)
+      is_rescheduled(reminders, old reminders, key, by_privilege, privileges, logbook)
     } else {
       identical(reminders.get(key), (old reminders).get(key))
     }
@@ -64,7 +64,7 @@ fn move_reminders(
   for at, reminder in affected {
     invariant every key: Id<Reminder> {
       if affected[..at].has(key) {
-        is_moved(reminders, old reminders, key, by_privilege, privileges, logbook)
+        is_rescheduled(reminders, old reminders, key, by_privilege, privileges, logbook)
       } else {
         identical(reminders.get(key), (old reminders).get(key))
       }

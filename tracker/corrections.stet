@@ -2,10 +2,10 @@
 
 part of lapse
 
-// Replaces all the entries of the pilot's flight with this reference, and moves that pilot's
-// reminders to match. Giving no entries withdraws it. Returns each privilege whose lapse date
-// changed for the pilot, whether or not it has a reminder. It can't change a flight that has moved
-// away, or mark one as that.
+// Replaces all the entries of the pilot's flight with this reference, and reschedules that pilot's
+// reminders. Giving no entries withdraws it. Returns each privilege whose lapse date changed for
+// the pilot, whether or not it has a reminder. It can't change a flight that has moved away, or
+// mark one as that.
 pub fn Tracker.correct_flight(
   edit self,
   pilot: PilotId,
@@ -15,7 +15,7 @@ pub fn Tracker.correct_flight(
   claim never panics
   claim succeeds
     == ((old self).has_pilot(pilot)
-      and is_valid(flight, today)
+      and is_valid_flight(flight, today)
       and (old @pilots).at(pilot.key).logbook.flights.has(flight.reference)
       and not (old @pilots).at(pilot.key).logbook.moved_away.has(flight.reference)
       and not flight.has_moved_away)
@@ -31,7 +31,8 @@ pub fn Tracker.correct_flight(
     @reports(result, (old @pilots).at(pilot.key).logbook, @pilots.at(pilot.key).logbook)
   }
 
-  // Nobody's currency is cut short without the club being told.
+  // If a privilege isn't reported, every day on which the pilot was current is still before its
+  // lapse date. They may no longer be current on all of those days, and that isn't reported.
   claim if succeeds {
     every privilege: PrivilegeId {
       every day: Date {
@@ -44,7 +45,7 @@ pub fn Tracker.correct_flight(
   }
 
   pilot_key = @find(:pilot, @pilots, pilot) else fail :unknown_pilot
-  refuse_invalid([flight], today)
+  refuse_invalid_flights([flight], today)
   refuse_unowned(@pilots.at(pilot_key).logbook, flight.reference)
   if flight.has_moved_away { fail :marked_by_correction(flight.reference) }
   if @pilots.at(pilot_key).logbook.flights[flight.reference] == flight.entries { return [] }
@@ -64,7 +65,7 @@ fn Tracker.correct(edit self, pilot: Id<Pilot>, flight: Flight) -> List<LapseCha
   edit logbook = @pilots.at(pilot).logbook
   logbook.correct(flight)
   affected = @by_pilot.members_of(pilot)
-  move_reminders(edit @reminders, affected, @by_privilege, @privileges, logbook)
+  reschedule(edit @reminders, affected, @by_privilege, @privileges, logbook)
   @changes(before, @lapse_dates(pilot))
 }
 
@@ -72,7 +73,7 @@ spec fn Tracker.lapse_of(self, pilot: Id<Pilot>, privilege: Id<Privilege>) -> La
   (try @pilots.get(pilot)).logbook.lapse_date(try @privileges.get(privilege))
 }
 
-// Moves a flight to the end of another pilot's flights, and both pilots' reminders to match. The
+// Moves a flight to the end of another pilot's flights, and reschedules both pilots' reminders. The
 // first pilot keeps its reference, marked as moved away, so that nothing can make it count for
 // both. The second can't have that reference, unless it has moved away from them. Returns each
 // lapse date that changed for either pilot, whether or not it has a reminder.
@@ -192,7 +193,7 @@ fn Tracker.receive(edit self, pilot: Id<Pilot>, flight: Flight) -> List<LapseCha
   edit logbook = @pilots.at(pilot).logbook
   logbook.receive(flight)
   affected = @by_pilot.members_of(pilot)
-  move_reminders(edit @reminders, affected, @by_privilege, @privileges, logbook)
+  reschedule(edit @reminders, affected, @by_privilege, @privileges, logbook)
   @changes(before, @lapse_dates(pilot))
 }
 

@@ -45,7 +45,7 @@ spec fn Tracker.is_due(self, key: Id<Reminder>, today: Date) -> Bool {
 }
 
 // True if the notice names a reminder and its owners, and tells the truth about them.
-spec fn Tracker.is_true(self, notice: Notice, today: Date) -> Bool {
+spec fn Tracker.is_true_notice(self, notice: Notice, today: Date) -> Bool {
   @has_reminder(notice.reminder)
     and @has_pilot(notice.pilot)
     and @has_privilege(notice.privilege)
@@ -95,7 +95,7 @@ spec fn is_true_failure(failure: Failure) -> Bool {
     }
 }
 
-spec fn is_listed(key: Id<Reminder>, failures: [Failure]) -> Bool {
+spec fn has_failure_for(key: Id<Reminder>, failures: [Failure]) -> Bool {
   any failure in failures { failure.notice.reminder.key == key }
 }
 
@@ -119,7 +119,7 @@ pub fn Tracker.fire_due(edit self, today: Date) fails Undelivered uses tasks {
   // Only a reminder that's due fires, and it's given its own notice.
   claim before Reminder.fire(reminder, notice) {
     (old self).is_due(notice.reminder.key, today)
-      and (old self).is_true(notice, today)
+      and (old self).is_true_notice(notice, today)
       and identical(reminder, (old @reminders).at(notice.reminder.key))
   }
 
@@ -145,7 +145,7 @@ pub fn Tracker.fire_due(edit self, today: Date) fails Undelivered uses tasks {
   // Each due reminder's notice either gets through or is reported, with the action's own reason.
   claim every key: Id<Reminder> {
     (old self).is_due(key, today)
-      == (was_sent(key) or (fails Undelivered { failures } and is_listed(key, failures)))
+      == (was_sent(key) or (fails Undelivered { failures } and has_failure_for(key, failures)))
   }
 
   claim if fails Undelivered { failures } {
@@ -166,7 +166,7 @@ pub fn Tracker.fire_due(edit self, today: Date) fails Undelivered uses tasks {
     invariant every i in at..pending.size { @keeps_reminder(old self, pending[i].reminder.key) }
     invariant every earlier: Notice {
       if Reminder.fire(notice: earlier) called {
-        (old self).is_true(earlier, today)
+        (old self).is_true_notice(earlier, today)
           and any i in 0..at { pending[i].reminder == earlier.reminder }
       }
     }
@@ -175,7 +175,7 @@ pub fn Tracker.fire_due(edit self, today: Date) fails Undelivered uses tasks {
     invariant every failure in failures { is_true_failure(failure) }
     invariant every i in 0..at {
       key = pending[i].reminder.key
-      (old self).is_due(key, today) and (was_sent(key) or is_listed(key, failures))
+      (old self).is_due(key, today) and (was_sent(key) or has_failure_for(key, failures))
     }
 
     if due.fires_on > today { break }

@@ -2,9 +2,9 @@
 
 part of lapse
 
-// Adds entries of any past dates, or today's, to a pilot's logbook, and moves that pilot's
-// reminders to match. They have no reference, so they can't be corrected. Adding any reads the
-// whole logbook, so pass a long history in one call.
+// Adds entries of any past dates, or today's, to a pilot's logbook, and reschedules that pilot's
+// reminders. They have no reference, so they can't be corrected. Adding any reads the whole
+// logbook, so pass a long history in one call.
 pub fn Tracker.log(edit self, pilot: PilotId, entries: [Entry], today: Date) fails Refusal {
   claim never panics
   claim succeeds == ((old self).has_pilot(pilot) and entries.all(entry => entry.date <= today))
@@ -47,11 +47,11 @@ pub fn Tracker.log(edit self, pilot: PilotId, entries: [Entry], today: Date) fai
   edit logbook = @pilots.at(pilot_key).logbook
   logbook.add_entries(entries)
   affected = @by_pilot.members_of(pilot_key)
-  move_reminders(edit @reminders, affected, @by_privilege, @privileges, logbook)
+  reschedule(edit @reminders, affected, @by_privilege, @privileges, logbook)
 }
 
-// Adds the flights whose references are new to a pilot's logbook, and moves that pilot's reminders
-// to match. Any other flight changes nothing. Returns the references that were sent with entries
+// Adds the flights whose references are new to a pilot's logbook, and reschedules that pilot's
+// reminders. Any other flight changes nothing. Returns the references that were sent with entries
 // other than those held, each once. A flight is added with its `has_moved_away`, so logging what
 // `flights` listed restores that too.
 pub fn Tracker.log_flights(edit self, pilot: PilotId, flights: [Flight], today: Date) -> List<Text>
@@ -59,7 +59,7 @@ pub fn Tracker.log_flights(edit self, pilot: PilotId, flights: [Flight], today: 
   claim never panics
   claim succeeds
     == ((old self).has_pilot(pilot)
-      and flights.all(flight => is_valid(flight, today))
+      and flights.all(flight => is_valid_flight(flight, today))
       and every flight in flights { not flight.has_moved_away or flight.entries.size == 0 })
 
   claim if fails { identical(self, old self) }
@@ -74,7 +74,7 @@ pub fn Tracker.log_flights(edit self, pilot: PilotId, flights: [Flight], today: 
   }
 
   pilot_key = @find(:pilot, @pilots, pilot) else fail :unknown_pilot
-  refuse_invalid(flights, today)
+  refuse_invalid_flights(flights, today)
   if flights.first_where(flight => flight.is_marked_with_entries()) is some(flight) {
     fail :marked_with_entries(flight.reference)
   }
@@ -84,7 +84,7 @@ pub fn Tracker.log_flights(edit self, pilot: PilotId, flights: [Flight], today: 
   disputed = logbook.add_flights(flights)
   if logbook.flights.size == held { return disputed }
   affected = @by_pilot.members_of(pilot_key)
-  move_reminders(edit @reminders, affected, @by_privilege, @privileges, logbook)
+  reschedule(edit @reminders, affected, @by_privilege, @privileges, logbook)
   prove every key: Id<Reminder> {
     if (old @reminders).get(key) is some(was) {
       currency.is_no_earlier(@reminders.at(key).lapse_date, was.lapse_date)

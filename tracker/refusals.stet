@@ -38,12 +38,12 @@ Refusal is Shown {
   }
 }
 
-spec fn is_valid(flight: Flight, today: Date) -> Bool {
+spec fn is_valid_flight(flight: Flight, today: Date) -> Bool {
   flight.reference.size > 0 and every entry in flight.entries { entry.date <= today }
 }
 
-fn refuse_invalid(flights: [Flight], today: Date) fails Refusal {
-  claim succeeds == flights.all(flight => is_valid(flight, today))
+fn refuse_invalid_flights(flights: [Flight], today: Date) fails Refusal {
+  claim succeeds == flights.all(flight => is_valid_flight(flight, today))
 
   if flights.any(flight => flight.reference.is_empty()) { fail :empty_reference }
   for flight in flights { refuse_future(flight.entries, today) }

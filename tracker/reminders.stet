@@ -7,7 +7,7 @@ pub type Reminder { lead: Days, notify: Notify, lapse_date: LapseDate?, fired_fo
 
 spec fn Reminder.is_pending(self) -> Bool { @lapse_date is some(date) and @fired_for != date }
 
-// True if the reminder has fired for this lapse date, or has moved on to a later one.
+// True if the reminder has fired for this lapse date, or now has a later one.
 spec fn Reminder.is_done_with(self, date: Date) -> Bool {
   @lapse_date is some(lapse) and (date < lapse or (date == lapse and @fired_for == date))
 }
