@@ -18,7 +18,7 @@ import clock
 import idmap { Groups, Id, IdMap }
 import time { Date, days_between }
 import ./rules/currency
-import ./rules/logbook as logbooks { Logbook }
+import ./rules/logbook as logbooks { Change, Logbook }
 
 pub type Entry = currency.Entry
 pub type Flight = logbooks.Flight

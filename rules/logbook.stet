@@ -32,6 +32,9 @@ pub fn Logbook.owns(self, reference: Str) -> Bool {
   @flights.has(reference) and not @moved_away.has(reference)
 }
 
+// How many flights it has, and entries with no reference.
+pub fn Logbook.size(self) -> Int { @flights.size + @unreferenced.size }
+
 // Everything that counts toward a privilege.
 pub spec fn Logbook.entries(self) -> [Entry] { currency.all_entries(@unreferenced, @flights) }
 
@@ -51,6 +54,14 @@ pub fn Logbook.lapse_date(self, privilege: Privilege) -> LapseDate? {
   privilege.lapse_date(@unreferenced, @flights)
 }
 
+// True if no privilege's lapse date is earlier than it is for `was`, or has been taken away. A
+// claim supposes that its own calls return, but a spec function has to say so.
+pub spec fn Logbook.lapses_no_earlier_than(self, was: Logbook) -> Bool {
+  every privilege: Privilege {
+    if @lapse_date(privilege) returns date { is_no_earlier(date, was.lapse_date(privilege)) }
+  }
+}
+
 pub spec fn Logbook.is_listed_as(self, list: [Flight]) -> Bool {
   list.map(flight => flight.reference) == @flights.keys()
     and list.map(flight => flight.entries) == @flights.values()
@@ -65,7 +76,68 @@ pub fn Logbook.list_flights(self) -> List<Flight> {
   })
 }
 
-pub fn Logbook.add_entries(edit self, entries: [Entry]) {
+// Every way in which a logbook can change.
+pub type Change =
+  | add_entries([Entry])
+  | add_flights([Flight])
+  | correct(read Flight)
+  | mark_moved_away(Str)
+  | receive(read Flight)
+
+pub fn Change.only_adds(self) -> Bool { self is :add_entries(_) | :add_flights(_) }
+
+pub spec fn Change.keeps_entries(self) -> Bool { self is not :correct(_) | :mark_moved_away(_) }
+
+pub spec fn Logbook.allows(self, change: Change) -> Bool {
+  match change {
+    :add_entries(_) => true
+    :add_flights(sent) => every flight in sent { not flight.is_marked_with_entries() }
+    :correct(flight) => @owns(flight.reference) and not flight.has_moved_away
+    :mark_moved_away(reference) => @owns(reference)
+    :receive(flight) => not @owns(flight.reference) and not flight.has_moved_away
+  }
+}
+
+// True if this is `was`, with the change made.
+pub spec fn Logbook.has_applied(self, was: Logbook, change: Change) -> Bool {
+  match change {
+    :add_entries(entries) => @has_added_entries(was, entries)
+    :add_flights(sent) => @has_added(was, sent)
+    :correct(flight) => @has_corrected(was, flight)
+    :mark_moved_away(reference) => @has_marked_moved_away(was, reference)
+    :receive(flight) => @has_received(was, flight)
+  }
+}
+
+// Returns the references that were resent with other entries.
+pub fn Logbook.apply(edit self, change: Change) -> List<Text> {
+  proved require @allows(change)
+
+  claim @has_applied(old self, change)
+  claim if change is :add_flights(sent) { @disputes_exactly(sent, result) }
+  claim if change.only_adds() and @size() == (old self).size() { identical(self, old self) }
+  claim if change.keeps_entries() { @lapses_no_earlier_than(old self) }
+
+  match change {
+    :add_entries(entries) => @add_entries(entries)
+    :add_flights(sent) => return @add_flights(sent)
+    :correct(flight) => @correct(flight)
+    :mark_moved_away(reference) => @mark_moved_away(reference)
+    :receive(flight) => @receive(flight)
+  }
+
+  []
+}
+
+// True if this is `was`, with these entries after the others that have no reference.
+pub spec fn Logbook.has_added_entries(self, was: Logbook, entries: [Entry]) -> Bool {
+  @unreferenced == was.unreferenced + entries
+    and identical(@flights, was.flights)
+    and identical(@moved_away, was.moved_away)
+}
+
+fn Logbook.add_entries(edit self, entries: [Entry]) {
+  claim @has_added_entries(old self, entries)
   claim every privilege: Privilege {
     is_no_earlier(@lapse_date(privilege), (old self).lapse_date(privilege))
   } by {
@@ -102,7 +174,7 @@ pub spec fn Logbook.has_added(self, was: Logbook, sent: [Flight]) -> Bool {
 }
 
 // True if the reference was sent with entries other than those held.
-pub spec fn Logbook.disputes(self, sent: [Flight], reference: Text) -> Bool {
+spec fn Logbook.disputes(self, sent: [Flight], reference: Text) -> Bool {
   any flight in sent {
     flight.reference == reference
       and @flights.get(reference) is some(held)
@@ -110,14 +182,19 @@ pub spec fn Logbook.disputes(self, sent: [Flight], reference: Text) -> Bool {
   }
 }
 
+// True if the list has each reference that's disputed, once, and no others.
+pub spec fn Logbook.disputes_exactly(self, sent: [Flight], references: [Text]) -> Bool {
+  references.all_distinct(reference => reference)
+    and every reference: Text { references.has(reference) == @disputes(sent, reference) }
+}
+
 // Adds the flights whose references are new, and returns the references that were sent with entries
 // other than those held.
-pub fn Logbook.add_flights(edit self, sent: [Flight]) -> List<Text> {
+fn Logbook.add_flights(edit self, sent: [Flight]) -> List<Text> {
   proved require every flight in sent { not flight.is_marked_with_entries() }
 
   claim @has_added(old self, sent)
-  claim every reference: Text { result.has(reference) == @disputes(sent, reference) }
-  claim result.all_distinct(reference => reference)
+  claim @disputes_exactly(sent, result)
   claim every privilege: Privilege {
     is_no_earlier(@lapse_date(privilege), (old self).lapse_date(privilege))
   } by {
@@ -140,41 +217,64 @@ pub fn Logbook.add_flights(edit self, sent: [Flight]) -> List<Text> {
   disputed.into_list()
 }
 
-// True if this has the flight, and is otherwise `was`, except perhaps for the order of its flights.
-spec fn Logbook.differs_only_by(self, was: Logbook, flight: Flight) -> Bool {
-  @unreferenced == was.unreferenced
-    and @flights.get(flight.reference) == flight.entries
+spec fn Logbook.holds(self, flight: Flight) -> Bool {
+  @flights.get(flight.reference) == flight.entries
     and @moved_away.has(flight.reference) == flight.has_moved_away
-    and every other: Text {
-      other == flight.reference
-        or (@flights.get(other) == was.flights.get(other)
-          and @moved_away.has(other) == was.moved_away.has(other))
-    }
+}
+
+// True if this is `was`, except for one flight and perhaps the order of its flights.
+spec fn Logbook.differs_only_at(self, was: Logbook, reference: Str) -> Bool {
+  @unreferenced == was.unreferenced and every other: Text {
+    other == reference
+      or (@flights.get(other) == was.flights.get(other)
+        and @moved_away.has(other) == was.moved_away.has(other))
+  }
 }
 
 // True if this is `was`, with that one flight replaced.
 pub spec fn Logbook.has_corrected(self, was: Logbook, flight: Flight) -> Bool {
-  @differs_only_by(was, flight) and @flights.keys() == was.flights.keys()
+  @holds(flight)
+    and @differs_only_at(was, flight.reference)
+    and @flights.keys() == was.flights.keys()
 }
 
-pub fn Logbook.correct(edit self, flight: Flight) {
-  proved require @owns(flight.reference) and not flight.is_marked_with_entries()
+fn Logbook.correct(edit self, flight: Flight) {
+  proved require @owns(flight.reference) and not flight.has_moved_away
 
   claim @has_corrected(old self, flight)
 
   @flights[flight.reference] = flight.entries
-  if flight.has_moved_away { @moved_away.add(flight.reference) }
+}
+
+// True if this is `was`, with that one flight emptied and marked.
+pub spec fn Logbook.has_marked_moved_away(self, was: Logbook, reference: Str) -> Bool {
+  @flights.get(reference) is some(entries)
+    and entries.size == 0
+    and @moved_away.has(reference)
+    and @differs_only_at(was, reference)
+    and @flights.keys() == was.flights.keys()
+}
+
+// Empties a flight that another pilot is about to receive. It keeps its place in the list.
+fn Logbook.mark_moved_away(edit self, reference: Str) {
+  proved require @owns(reference)
+
+  claim @has_marked_moved_away(old self, reference)
+
+  @flights[reference] = []
+  @moved_away.add(reference)
 }
 
 // True if this is `was`, with the flight at the end and no other by its reference.
 pub spec fn Logbook.has_received(self, was: Logbook, flight: Flight) -> Bool {
-  @differs_only_by(was, flight)
+  @holds(flight)
+    and @differs_only_at(was, flight.reference)
     and @flights.keys()
       == was.flights.keys().filter(other => other != flight.reference) + [flight.reference]
 }
 
 // Adds a flight at the end, and drops any that had its reference and moved away.
-pub fn Logbook.receive(edit self, flight: Flight) {
+fn Logbook.receive(edit self, flight: Flight) {
   proved require not @owns(flight.reference) and not flight.has_moved_away
 
   claim @has_received(old self, flight)

@@ -1,4 +1,4 @@
-// Keeping a pilot's reminders in step with their logbook.
+// The one way in which a tracker changes a logbook, so that the pilot's reminders always follow.
 
 part of lapse
 
@@ -19,6 +19,52 @@ spec fn Tracker.changed_only_logbooks(self, was: Tracker, pilots: [Id<Pilot>]) -
         @keeps_reminder(was, key)
       }
     }
+}
+
+// Makes a change that has been checked, and reschedules the pilot's reminders. Returns the
+// references that were resent with other entries.
+fn Tracker.change_logbook(edit self, pilot: Id<Pilot>, change: Change) -> List<Text> {
+  proved require @pilots.has(pilot) and @pilots.at(pilot).logbook.allows(change)
+
+  claim @changed_only_logbooks(old self, [pilot])
+  claim @pilots.at(pilot).logbook.has_applied((old @pilots).at(pilot).logbook, change)
+  claim if change is :add_flights(sent) { @pilots.at(pilot).logbook.disputes_exactly(sent, result) }
+  claim if change.keeps_entries() {
+    @pilots.at(pilot).logbook.lapses_no_earlier_than((old @pilots).at(pilot).logbook)
+  }
+
+  edit logbook = @pilots.at(pilot).logbook
+  held = logbook.size()
+  disputed = logbook.apply(change)
+
+  // This is only for speed. Rescheduling reads the whole logbook, and resends are common.
+  if change.only_adds() and logbook.size() == held { return disputed }
+
+  reschedule(edit @reminders, @by_pilot.members_of(pilot), @by_privilege, @privileges, logbook)
+  disputed
+}
+
+// Makes a change in the same way, and returns the lapse dates that it changed.
+fn Tracker.change_and_report(edit self, pilot: Id<Pilot>, change: Change) -> List<LapseChange> {
+  proved require @pilots.has(pilot) and @pilots.at(pilot).logbook.allows(change)
+
+  claim @changed_only_logbooks(old self, [pilot])
+  claim @pilots.at(pilot).logbook.has_applied((old @pilots).at(pilot).logbook, change)
+  claim @reports(result, (old @pilots).at(pilot).logbook, @pilots.at(pilot).logbook)
+  claim if change.keeps_entries() {
+    @pilots.at(pilot).logbook.lapses_no_earlier_than((old @pilots).at(pilot).logbook)
+  }
+
+  // This is only for speed too. It has to come first, since a report reads the whole logbook before
+  // the change as well as after it.
+  if change is :correct(flight)
+      and @pilots.at(pilot).logbook.flights[flight.reference] == flight.entries {
+    return []
+  }
+
+  before = @lapse_dates(pilot)
+  _ = @change_logbook(pilot, change)
+  @changes(before, @lapse_dates(pilot))
 }
 
 // True if the reminder is as it was, except that it has the logbook's lapse date.

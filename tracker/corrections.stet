@@ -48,25 +48,7 @@ pub fn Tracker.correct_flight(
   refuse_invalid_flights([flight], today)
   refuse_unowned(@pilots.at(pilot_key).logbook, flight.reference)
   if flight.has_moved_away { fail :marked_by_correction(flight.reference) }
-  if @pilots.at(pilot_key).logbook.flights[flight.reference] == flight.entries { return [] }
-  @correct(pilot_key, flight)
-}
-
-// Makes a correction that has been checked, and returns the lapse dates that it changed.
-fn Tracker.correct(edit self, pilot: Id<Pilot>, flight: Flight) -> List<LapseChange> {
-  proved require @pilots.has(pilot) and @pilots.at(pilot).logbook.owns(flight.reference)
-  proved require not flight.is_marked_with_entries()
-
-  claim @changed_only_logbooks(old self, [pilot])
-  claim @pilots.at(pilot).logbook.has_corrected((old @pilots).at(pilot).logbook, flight)
-  claim @reports(result, (old @pilots).at(pilot).logbook, @pilots.at(pilot).logbook)
-
-  before = @lapse_dates(pilot)
-  edit logbook = @pilots.at(pilot).logbook
-  logbook.correct(flight)
-  affected = @by_pilot.members_of(pilot)
-  reschedule(edit @reminders, affected, @by_privilege, @privileges, logbook)
-  @changes(before, @lapse_dates(pilot))
+  @change_and_report(pilot_key, :correct(flight))
 }
 
 spec fn Tracker.lapse_of(self, pilot: Id<Pilot>, privilege: Id<Privilege>) -> LapseDate? {
@@ -101,9 +83,8 @@ pub fn Tracker.move_flight(
     first = (old @pilots).at(from.key).logbook
     second = (old @pilots).at(to.key).logbook
     moved = Flight { reference, entries: first.flights[reference] }
-    left = Flight { reference, entries: [], has_moved_away: true }
     @changed_only_logbooks(old self, [from.key, to.key])
-      and @pilots.at(from.key).logbook.has_corrected(first, left)
+      and @pilots.at(from.key).logbook.has_marked_moved_away(first, reference)
       and @pilots.at(to.key).logbook.has_received(second, moved)
   }
 
@@ -175,26 +156,9 @@ pub fn Tracker.move_flight(
   if @pilots.at(to_key).logbook.owns(reference) { fail :reference_in_use(reference) }
 
   flight = Flight { reference, entries: @pilots.at(from_key).logbook.flights[reference] }
-  lost = @correct(from_key, Flight { reference, entries: [], has_moved_away: true })
-  gained = @receive(to_key, flight)
+  lost = @change_and_report(from_key, :mark_moved_away(reference))
+  gained = @change_and_report(to_key, :receive(flight))
   for_pilot(from, lost) + for_pilot(to, gained)
-}
-
-// Gives a pilot a flight that was another's, and returns the lapse dates that it changed.
-fn Tracker.receive(edit self, pilot: Id<Pilot>, flight: Flight) -> List<LapseChange> {
-  proved require @pilots.has(pilot) and not flight.has_moved_away
-  proved require not @pilots.at(pilot).logbook.owns(flight.reference)
-
-  claim @changed_only_logbooks(old self, [pilot])
-  claim @pilots.at(pilot).logbook.has_received((old @pilots).at(pilot).logbook, flight)
-  claim @reports(result, (old @pilots).at(pilot).logbook, @pilots.at(pilot).logbook)
-
-  before = @lapse_dates(pilot)
-  edit logbook = @pilots.at(pilot).logbook
-  logbook.receive(flight)
-  affected = @by_pilot.members_of(pilot)
-  reschedule(edit @reminders, affected, @by_privilege, @privileges, logbook)
-  @changes(before, @lapse_dates(pilot))
 }
 
 fn for_pilot(pilot: PilotId, changes: [LapseChange]) -> List<PilotLapseChange> {

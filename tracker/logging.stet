@@ -10,12 +10,9 @@ pub fn Tracker.log(edit self, pilot: PilotId, entries: [Entry], today: Date) fai
   claim succeeds == ((old self).has_pilot(pilot) and entries.all(entry => entry.date <= today))
   claim if fails { identical(self, old self) }
   claim if succeeds {
-    was = (old @pilots).at(pilot.key).logbook
-    now = @pilots.at(pilot.key).logbook
+    logbook = @pilots.at(pilot.key).logbook
     @changed_only_logbooks(old self, [pilot.key])
-      and now.unreferenced == was.unreferenced + entries
-      and identical(now.flights, was.flights)
-      and identical(now.moved_away, was.moved_away)
+      and logbook.has_added_entries((old @pilots).at(pilot.key).logbook, entries)
   }
 
   // A lapse date only moves later, and that sets a reminder again. The exception is a `fired_for`
@@ -43,11 +40,7 @@ pub fn Tracker.log(edit self, pilot: PilotId, entries: [Entry], today: Date) fai
 
   pilot_key = @find(:pilot, @pilots, pilot) else fail :unknown_pilot
   refuse_future(entries, today)
-  if entries.is_empty() { return }
-  edit logbook = @pilots.at(pilot_key).logbook
-  logbook.add_entries(entries)
-  affected = @by_pilot.members_of(pilot_key)
-  reschedule(edit @reminders, affected, @by_privilege, @privileges, logbook)
+  _ = @change_logbook(pilot_key, :add_entries(entries))
 }
 
 // Adds the flights whose references are new to a pilot's logbook, and reschedules that pilot's
@@ -67,10 +60,7 @@ pub fn Tracker.log_flights(edit self, pilot: PilotId, flights: [Flight], today: 
     logbook = @pilots.at(pilot.key).logbook
     @changed_only_logbooks(old self, [pilot.key])
       and logbook.has_added((old @pilots).at(pilot.key).logbook, flights)
-      and result.all_distinct(reference => reference)
-      and every reference: Text {
-        result.has(reference) == logbook.disputes(flights, reference)
-      }
+      and logbook.disputes_exactly(flights, result)
   }
 
   pilot_key = @find(:pilot, @pilots, pilot) else fail :unknown_pilot
@@ -79,19 +69,7 @@ pub fn Tracker.log_flights(edit self, pilot: PilotId, flights: [Flight], today: 
     fail :marked_with_entries(flight.reference)
   }
 
-  edit logbook = @pilots.at(pilot_key).logbook
-  held = logbook.flights.size
-  disputed = logbook.add_flights(flights)
-  if logbook.flights.size == held { return disputed }
-  affected = @by_pilot.members_of(pilot_key)
-  reschedule(edit @reminders, affected, @by_privilege, @privileges, logbook)
-  prove every key: Id<Reminder> {
-    if (old @reminders).get(key) is some(was) {
-      currency.is_no_earlier(@reminders.at(key).lapse_date, was.lapse_date)
-    }
-  }
-
-  disputed
+  @change_logbook(pilot_key, :add_flights(flights))
 }
 
 // Lists a pilot's flights as they stand, in the order that they arrived. That includes those that
