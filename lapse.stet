@@ -56,16 +56,7 @@ pub unique type Tracker {
   // Only a correction moves a lapse date earlier or takes it away, with a reminder or without. A
   // move is one for its first pilot, and `move_flight` claims this for all the others.
   claim every pub method except [correct_flight, move_flight] {
-    every key: Id<Pilot> {
-      if (old @pilots).get(key) is some(was) and @pilots.get(key) is some(now) {
-        every privilege: Privilege {
-          currency.is_no_earlier(
-            now.logbook.lapse_date(privilege),
-            was.logbook.lapse_date(privilege),
-          )
-        }
-      }
-    }
+    every key: Id<Pilot> { @lapses_no_earlier_than(old self, key) }
   }
 
   // Once a flight has moved away from a pilot, only a move can change that. `move_flight` claims
@@ -132,14 +123,24 @@ pub unique type Tracker {
   }
 
   claim every pub method except [correct_flight, move_flight] {
-    every key: Id<Reminder> {
-      if (old @reminders).has(key) and @reminders.has(key) {
-        every date: Date {
-          if (old @reminders).at(key).is_done_with(date) { @reminders.at(key).is_done_with(date) }
-        }
-      }
+    every key: Id<Reminder> { @stays_done(old self, key) }
+  }
+
+// True if none of the pilot's lapse dates is earlier than in `was`, or has been taken away.
+spec fn Tracker.lapses_no_earlier_than(self, was: Tracker, key: Id<Pilot>) -> Bool {
+  if was.pilots.get(key) is some(before) and @pilots.get(key) is some(now) {
+    now.logbook.lapses_no_earlier_than(before.logbook)
+  }
+}
+
+// True if the reminder is still done with every date that it was done with in `was`.
+spec fn Tracker.stays_done(self, was: Tracker, key: Id<Reminder>) -> Bool {
+  if was.reminders.has(key) and @reminders.has(key) {
+    every date: Date {
+      if was.reminders.at(key).is_done_with(date) { @reminders.at(key).is_done_with(date) }
     }
   }
+}
 
 // Its number is random, since nothing else tells a tracker from the one before a restart.
 pub fn Tracker.new() -> Tracker uses Random {

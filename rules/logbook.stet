@@ -43,6 +43,13 @@ pub spec fn Logbook.copies_of(self, entry: Entry) -> Int {
     + @flights.values().sum(entries => entries.count(each => each == entry))
 }
 
+// True if this has all of the other's entries and these as well, each as many times.
+spec fn Logbook.has_extra_entries(self, other: Logbook, extra: [Entry]) -> Bool {
+  every entry: Entry {
+    @copies_of(entry) == other.copies_of(entry) + extra.count(each => each == entry)
+  }
+}
+
 // True if `longer` has all that this one does, in the same places, and perhaps more after it.
 pub spec fn Logbook.is_start_of(self, longer: Logbook) -> Bool {
   @unreferenced.is_prefix_of(longer.unreferenced)
@@ -253,6 +260,8 @@ pub spec fn Logbook.has_marked_moved_away(self, was: Logbook, reference: Str) ->
     and @moved_away.has(reference)
     and @differs_only_at(was, reference)
     and @flights.keys() == was.flights.keys()
+    and was.flights.get(reference) is some(moved)
+    and was.has_extra_entries(self, moved)
 }
 
 // Empties a flight that another pilot is about to receive. It keeps its place in the list.
@@ -271,6 +280,7 @@ pub spec fn Logbook.has_received(self, was: Logbook, flight: Flight) -> Bool {
     and @differs_only_at(was, flight.reference)
     and @flights.keys()
       == was.flights.keys().filter(other => other != flight.reference) + [flight.reference]
+    and @has_extra_entries(was, flight.entries)
 }
 
 // Adds a flight at the end, and drops any that had its reference and moved away.

@@ -21,17 +21,23 @@ spec fn Tracker.changed_only_logbooks(self, was: Tracker, pilots: [Id<Pilot>]) -
     }
 }
 
+// True if this is `was`, with the change made to the pilot's logbook. Unless the change can take
+// entries away, no lapse date is earlier, and no reminder can repeat a date.
+spec fn Tracker.has_applied(self, was: Tracker, pilot: Id<Pilot>, change: Change) -> Bool {
+  @changed_only_logbooks(was, [pilot])
+    and @pilots.at(pilot).logbook.has_applied(was.pilots.at(pilot).logbook, change)
+    and if change.keeps_entries() {
+      @lapses_no_earlier_than(was, pilot) and every key: Id<Reminder> { @stays_done(was, key) }
+    }
+}
+
 // Makes a change that has been checked, and reschedules the pilot's reminders. Returns the
 // references that were resent with other entries.
 fn Tracker.change_logbook(edit self, pilot: Id<Pilot>, change: Change) -> List<Text> {
   proved require @pilots.has(pilot) and @pilots.at(pilot).logbook.allows(change)
 
-  claim @changed_only_logbooks(old self, [pilot])
-  claim @pilots.at(pilot).logbook.has_applied((old @pilots).at(pilot).logbook, change)
+  claim @has_applied(old self, pilot, change)
   claim if change is :add_flights(sent) { @pilots.at(pilot).logbook.disputes_exactly(sent, result) }
-  claim if change.keeps_entries() {
-    @pilots.at(pilot).logbook.lapses_no_earlier_than((old @pilots).at(pilot).logbook)
-  }
 
   edit logbook = @pilots.at(pilot).logbook
   held = logbook.size()
@@ -48,12 +54,8 @@ fn Tracker.change_logbook(edit self, pilot: Id<Pilot>, change: Change) -> List<T
 fn Tracker.change_and_report(edit self, pilot: Id<Pilot>, change: Change) -> List<LapseChange> {
   proved require @pilots.has(pilot) and @pilots.at(pilot).logbook.allows(change)
 
-  claim @changed_only_logbooks(old self, [pilot])
-  claim @pilots.at(pilot).logbook.has_applied((old @pilots).at(pilot).logbook, change)
+  claim @has_applied(old self, pilot, change)
   claim @reports(result, (old @pilots).at(pilot).logbook, @pilots.at(pilot).logbook)
-  claim if change.keeps_entries() {
-    @pilots.at(pilot).logbook.lapses_no_earlier_than((old @pilots).at(pilot).logbook)
-  }
 
   // This is only for speed too. It has to come first, since a report reads the whole logbook before
   // the change as well as after it.

@@ -51,10 +51,6 @@ pub fn Tracker.correct_flight(
   @change_and_report(pilot_key, :correct(flight))
 }
 
-spec fn Tracker.lapse_of(self, pilot: Id<Pilot>, privilege: Id<Privilege>) -> LapseDate? {
-  (try @pilots.get(pilot)).logbook.lapse_date(try @privileges.get(privilege))
-}
-
 // Moves a flight to the end of another pilot's flights, and reschedules both pilots' reminders. The
 // first pilot keeps its reference, marked as moved away, so that nothing can make it count for
 // both. The second can't have that reference, unless it has moved away from them. Returns each
@@ -90,42 +86,23 @@ pub fn Tracker.move_flight(
 
   // Every lapse date that it changes is reported, once and truly, and nothing else is.
   claim if succeeds {
-    result.all_distinct(change => (change.pilot, change.privilege)) and every change in result {
-      @has_pilot(change.pilot)
-        and @has_privilege(change.privilege)
-        and change.before == (old self).lapse_of(change.pilot.key, change.privilege.key)
-        and change.after == @lapse_of(change.pilot.key, change.privilege.key)
-        and change.before != change.after
-    }
+    @reports(
+      changes_of(from, result),
+      (old @pilots).at(from.key).logbook,
+      @pilots.at(from.key).logbook,
+    )
+      and @reports(
+        changes_of(to, result),
+        (old @pilots).at(to.key).logbook,
+        @pilots.at(to.key).logbook,
+      )
+      and every change in result { change.pilot == from or change.pilot == to }
   }
 
-  claim if succeeds {
-    every pilot: Id<Pilot> {
-      every privilege: Id<Privilege> {
-        if (old self).lapse_of(pilot, privilege) != @lapse_of(pilot, privilege) {
-          any change in result {
-            change.pilot.key == pilot and change.privilege.key == privilege
-          }
-        }
-      }
-    }
-  }
-
-  // Nobody but the first pilot loses currency, or can be told of a lapse date again.
-  claim every key: Id<Pilot> {
-    if key != from.key and (old @pilots).get(key) is some(was) and @pilots.get(key) is some(now) {
-      every privilege: Privilege {
-        currency.is_no_earlier(now.logbook.lapse_date(privilege), was.logbook.lapse_date(privilege))
-      }
-    }
-  }
-
+  // Only the first pilot can get an earlier lapse date, or be told of a date again.
+  claim every key: Id<Pilot> { key == from.key or @lapses_no_earlier_than(old self, key) }
   claim every key: Id<Reminder> {
-    if (old @reminders).has(key) and @reminders.has(key) and @by_pilot.owner_of(key) != from.key {
-      every date: Date {
-        if (old @reminders).at(key).is_done_with(date) { @reminders.at(key).is_done_with(date) }
-      }
-    }
+    @by_pilot.owner_of(key) == from.key or @stays_done(old self, key)
   }
 
   // Nobody gets back a flight that has moved away, unless it's this one and they're its new pilot.
@@ -157,8 +134,52 @@ pub fn Tracker.move_flight(
 
   flight = Flight { reference, entries: @pilots.at(from_key).logbook.flights[reference] }
   lost = @change_and_report(from_key, :mark_moved_away(reference))
+  spec halfway = self
   gained = @change_and_report(to_key, :receive(flight))
+  prove @keeps_pilot(halfway, from_key)
+  prove halfway.keeps_pilot(old self, to_key)
+  prove @pilots.at(from_key).logbook
+    .has_marked_moved_away((old @pilots).at(from_key).logbook, reference)
+  prove @pilots.at(to_key).logbook.has_received((old @pilots).at(to_key).logbook, flight)
+  prove @changed_only_logbooks(old self, [from_key, to_key])
+  prove not identical(self, old self)
+  prove every key: Id<Reminder> {
+    if (old @reminders).has(key) and @reminders.has(key) {
+      @reminders.at(key).fired_for == (old @reminders).at(key).fired_for
+    }
+  }
+
+  prove every key: Id<Pilot> {
+    if (old @pilots).get(key) is some(was) and @pilots.get(key) is some(now) {
+      every other: Text {
+        if was.logbook.owns(other) and not now.logbook.moved_away.has(other) {
+          now.logbook.flights.get(other) == was.logbook.flights.get(other)
+        }
+      }
+    }
+  }
+
+  proof changes_come_apart(from, lost, to, gained)
   for_pilot(from, lost) + for_pilot(to, gained)
+}
+
+spec fn changes_of(pilot: PilotId, changes: [PilotLapseChange]) -> [LapseChange] {
+  changes.filter(change => change.pilot == pilot).map(change => {
+    LapseChange { privilege: change.privilege, before: change.before, after: change.after }
+  })
+}
+
+proof fn changes_come_apart(
+  from: PilotId,
+  lost: [LapseChange],
+  to: PilotId,
+  gained: [LapseChange],
+) {
+  spec all = for_pilot(from, lost) + for_pilot(to, gained)
+
+  require from != to
+
+  claim identical(changes_of(from, all), lost) and identical(changes_of(to, all), gained)
 }
 
 fn for_pilot(pilot: PilotId, changes: [LapseChange]) -> List<PilotLapseChange> {

@@ -29,15 +29,6 @@ pub fn Tracker.log(edit self, pilot: PilotId, entries: [Entry], today: Date) fai
     }
   }
 
-  // Only a new lapse date sets a reminder again.
-  claim every reminder: Id<Reminder> {
-    if (old @reminders).has(reminder) {
-      was = (old @reminders).at(reminder)
-      now = @reminders.at(reminder)
-      if now.lapse_date == was.lapse_date { now.is_pending() == was.is_pending() }
-    }
-  }
-
   pilot_key = @find(:pilot, @pilots, pilot) else fail :unknown_pilot
   refuse_future(entries, today)
   _ = @change_logbook(pilot_key, :add_entries(entries))

@@ -8,6 +8,7 @@ pub data LapseChange { privilege: PrivilegeId, before: Date?, after: Date? }
 // What moving a flight did to one of the two pilots' lapse dates.
 pub data PilotLapseChange { pilot: PilotId, privilege: PrivilegeId, before: Date?, after: Date? }
 
+// True if the changes are the lapse dates that differ between two logbooks, each once and truly.
 spec fn Tracker.reports(self, changes: [LapseChange], was: Logbook, now: Logbook) -> Bool {
   changes.all_distinct(change => change.privilege)
     and (every change in changes {
