@@ -134,32 +134,17 @@ pub fn Tracker.move_flight(
 
   flight = Flight { reference, entries: @pilots.at(from_key).logbook.flights[reference] }
   lost = @change_and_report(from_key, :mark_moved_away(reference))
-  spec halfway = self
   gained = @change_and_report(to_key, :receive(flight))
-  prove @keeps_pilot(halfway, from_key)
-  prove halfway.keeps_pilot(old self, to_key)
-  prove @pilots.at(from_key).logbook
-    .has_marked_moved_away((old @pilots).at(from_key).logbook, reference)
-  prove @pilots.at(to_key).logbook.has_received((old @pilots).at(to_key).logbook, flight)
+
+  // These say what the two changes come to together. Without them, the proof takes minutes.
+  spec first = @pilots.at(from_key).logbook
+  spec second = @pilots.at(to_key).logbook
+  prove first.has_marked_moved_away((old @pilots).at(from_key).logbook, reference)
+  prove second.has_received((old @pilots).at(to_key).logbook, flight)
   prove @changed_only_logbooks(old self, [from_key, to_key])
   prove not identical(self, old self)
-  prove every key: Id<Reminder> {
-    if (old @reminders).has(key) and @reminders.has(key) {
-      @reminders.at(key).fired_for == (old @reminders).at(key).fired_for
-    }
-  }
-
-  prove every key: Id<Pilot> {
-    if (old @pilots).get(key) is some(was) and @pilots.get(key) is some(now) {
-      every other: Text {
-        if was.logbook.owns(other) and not now.logbook.moved_away.has(other) {
-          now.logbook.flights.get(other) == was.logbook.flights.get(other)
-        }
-      }
-    }
-  }
-
   proof changes_come_apart(from, lost, to, gained)
+
   for_pilot(from, lost) + for_pilot(to, gained)
 }
 
@@ -169,6 +154,7 @@ spec fn changes_of(pilot: PilotId, changes: [PilotLapseChange]) -> [LapseChange]
   })
 }
 
+// Each pilot's changes can be picked out again after they've been joined.
 proof fn changes_come_apart(
   from: PilotId,
   lost: [LapseChange],
