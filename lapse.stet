@@ -1,18 +1,21 @@
 // Reminders that fire before a pilot's privilege lapses.
+//
+// This file has the Tracker, and the rules that all of its calls keep. The calls are in its parts.
 
 pub module
 
 must only panic explicitly
 
-part tracker/owners
-part tracker/logging
-part tracker/reminders
-part tracker/firing
-part tracker/corrections
-part tracker/changes
-part tracker/reports
-part tracker/refusals
-part tracker/ids
+part tracker/registry     // Pilots and privileges.
+part tracker/logging      // Entries, flights and lapse dates.
+part tracker/reminders    // Adding, listing and removing reminders.
+part tracker/firing       // Sending notices.
+part tracker/corrections  // Correcting a flight.
+part tracker/moves        // Giving a flight to another pilot.
+part tracker/changes      // How logging, corrections and moves all change a logbook.
+part tracker/reports      // The lapse dates that a correction or a move changed.
+part tracker/refusals     // Why a call is refused.
+part tracker/ids          // What an id is, and how it's checked.
 
 import clock
 import idmap { Groups, Id, IdMap }
@@ -140,6 +143,13 @@ spec fn Tracker.stays_done(self, was: Tracker, key: Id<Reminder>) -> Bool {
       if was.reminders.at(key).is_done_with(date) { @reminders.at(key).is_done_with(date) }
     }
   }
+}
+
+// True if the pilot meets all of the privilege's requirements on that day.
+spec fn Tracker.is_current_on(self, pilot: PilotId, privilege: PrivilegeId, day: Date) -> Bool {
+  @has_pilot(pilot)
+    and @has_privilege(privilege)
+    and @privileges.at(privilege.key).is_current_on(@pilots.at(pilot.key).logbook.entries(), day)
 }
 
 // Its number is random, since nothing else tells a tracker from the one before a restart.

@@ -66,7 +66,7 @@ fn Tracker.change_and_report(edit self, pilot: Id<Pilot>, change: Change) -> Lis
 
   before = @lapse_dates(pilot)
   _ = @change_logbook(pilot, change)
-  @changes(before, @lapse_dates(pilot))
+  @lapse_changes(before, @lapse_dates(pilot))
 }
 
 // True if the reminder is as it was, except that it has the logbook's lapse date.

@@ -88,9 +88,3 @@ pub fn Tracker.lapse_date(self, pilot: PilotId, privilege: PrivilegeId) -> Lapse
   privilege_key = @find(:privilege, @privileges, privilege) else fail :unknown_privilege
   @pilots.at(pilot_key).logbook.lapse_date(@privileges.at(privilege_key))
 }
-
-spec fn Tracker.is_current_on(self, pilot: PilotId, privilege: PrivilegeId, day: Date) -> Bool {
-  @has_pilot(pilot)
-    and @has_privilege(privilege)
-    and @privileges.at(privilege.key).is_current_on(@pilots.at(pilot.key).logbook.entries(), day)
-}

@@ -39,7 +39,8 @@ fn Tracker.lapse_dates(self, pilot: Id<Pilot>) -> List<LapseDate?> {
   @privileges.values.map(privilege => @pilots.at(pilot).logbook.lapse_date(privilege))
 }
 
-fn Tracker.changes(self, before: [LapseDate?], after: [LapseDate?]) -> List<LapseChange> {
+// Compares two results of `lapse_dates`.
+fn Tracker.lapse_changes(self, before: [LapseDate?], after: [LapseDate?]) -> List<LapseChange> {
   proved require before.size == @privileges.size() and after.size == @privileges.size()
 
   claim every was: Logbook {
