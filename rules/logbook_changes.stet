@@ -9,8 +9,10 @@ pub type Change =
   | mark_moved_away(Str)
   | receive(read Flight)
 
+// True for logging, which changes nothing unless it makes the logbook longer.
 pub fn Change.only_adds(self) -> Bool { self is :add_entries(_) | :add_flights(_) }
 
+// True if the change can't take an entry away.
 pub spec fn Change.keeps_entries(self) -> Bool { self is not :correct(_) | :mark_moved_away(_) }
 
 pub spec fn Logbook.allows(self, change: Change) -> Bool {

@@ -38,6 +38,7 @@ Refusal is Shown {
   }
 }
 
+// True if the flight has a reference, and no entry in the future.
 spec fn is_valid_flight(flight: Flight, today: Date) -> Bool {
   flight.reference.size > 0 and every entry in flight.entries { entry.date <= today }
 }
