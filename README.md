@@ -1,8 +1,9 @@
 # lapse
 
-A Stet package of reminders that fire before a pilot's privilege lapses. You register pilots, privileges and reminders, and log flights as they arrive, however late. A flight that's sent twice for a pilot counts once, and a wrong one can be corrected, or moved to the pilot who flew it. Each change recomputes the pilot's lapse dates from the whole logbook, and moves their reminders to match.
+This Stet package reminds a flying club's pilots before a privilege lapses, such as the three recent landings that they need to carry passengers. You register pilots, privileges and reminders, and log flights as they arrive. Flights often arrive late, twice or wrong, so after each change the package works out the pilot's lapse dates from their whole logbook, and reschedules their reminders.
 
-Add it to your project with `stet add PATH/TO/lapse club/lapse`, and write `may use Random` under its entry in package.stet. Then:
+## Everyday use
+Add the package to your project with `stet add PATH/TO/lapse club/lapse`, and write `may use Random` under its entry in package.stet. Then put this in src/main.stet, and run it with `stet run src/main.stet`.
 
 ```stet
 import club/lapse { Entry, Flight, Privilege, Requirement, Tracker }
@@ -28,43 +29,141 @@ fn main() {
       Console.print("Flight {reference} was sent again with other entries")
     }
 
-    tracker.fire_due(today)  // Prints "Ann: passengers lapses on 2027-01-18".
+    tracker.fire_due(today)
   })
 }
 ```
 
-[demo/main.stet](demo/main.stet) is a longer program, in which a late entry heads off a reminder.
+It prints:
 
+```text
+Ann: passengers lapses on 2027-01-18
+```
+
+Your program does the same three things.
+
+1. **Register the privileges, pilots and reminders.** A pilot is current on a day when all of a privilege's requirements are met. Each requirement is a count of activities within `:days(n)` or `:calendar_months(n)`. The lapse date is the day after the last one on which the pilot is current. A reminder calls your action a number of days before it, which is called its lead.
+2. **Log flights as they arrive.** A flight is a reference that you choose, and its entries. An entry counts from its own date until its window ends, however late it was logged. Sending a flight again changes nothing. If it came with other entries, `log_flights` returns its reference for someone to look into.
+3. **Call `fire_due` at least once a day,** after logging what has arrived. The package reads no clock, so pass it your local date. A reminder fires once, and is set again when its lapse date changes.
+
+[demo/main.stet](demo/main.stet) is a longer program, in which a late entry heads off a reminder. Run it from this folder with `stet run demo/main.stet`.
+
+### The calls
 | Call | What it does |
 |-|-|
 | `add_pilot(name)`, `add_privilege(privilege)` | Registers one, and returns its id. |
 | `add_reminder(pilot, privilege, lead, notify)` | Has `notify` called `lead` days before the lapse, unless its last notice named that date. |
-| `log_flights(pilot, flights, today)` | Adds the flights whose references are new to that pilot. Returns the references that were sent with entries other than those held, for someone to look into. |
-| `correct_flight(pilot, flight, today)` | Replaces all the entries of the flight with that reference. Returns a `LapseChange { privilege, before, after }` for each privilege whose lapse date changed. |
-| `move_flight(from, reference, to)` | Moves a flight to the end of another pilot's flights. Returns a `PilotLapseChange { pilot, privilege, before, after }` for each lapse date that changed for either. |
-| `flights(pilot)` | Lists the flights as they stand, in the order that they were first logged or moved there. That includes those that are withdrawn or have moved away. |
+| `log_flights(pilot, flights, today)` | Adds the flights whose references are new to that pilot. Returns the references that were sent with entries other than those held. |
 | `log(pilot, entries, today)` | Adds entries with no reference, in any order. They count each time that they're logged, and can't be corrected or moved. |
 | `fire_due(today)` | Calls the actions that are due or overdue, earliest first. |
-| `lapse_date(pilot, privilege)` | Returns the day after the last one on which the pilot is current, or none if they never were. |
+| `lapse_date(pilot, privilege)` | Returns the lapse date, or none if the pilot has never been current. |
 | `pending()` | Lists the reminders that are set, with their dates. |
+| `flights(pilot)` | Lists the flights as they stand, in the order that they were first logged or moved there. That includes those that are withdrawn or have moved away. |
+| `correct_flight(pilot, flight, today)` | Replaces all the entries of the flight with that reference. Returns a `LapseChange { privilege, before, after }` for each lapse date that changed. |
+| `move_flight(from, reference, to)` | Moves a flight to the end of another pilot's flights. Returns a `PilotLapseChange { pilot, privilege, before, after }` for each lapse date that changed for either. |
 | `remove_pilot(id)`, `remove_privilege(id)`, `remove_reminder(id)` | Removes one, along with any reminders and flights that belong to it. |
 
-- **Privileges.** A pilot is current on a day when all of a privilege's requirements are met on that day. Each is a count of activities within `:days(n)` or `:calendar_months(n)`. An entry counts from its own date until its window ends, whenever it was logged.
-- **Flights.** A flight is a reference that you choose, and its entries. One with no entries is withdrawn, unless it has moved away, and a later correction can restore it. A resend changes nothing, so it never undoes a correction. A call that adds no flight takes no longer for a long logbook, so you can replay flights one to a call. A call is refused whole if a reference is empty, an entry is dated after today, or a flight with entries is marked as moved away. So is a correction to a reference that the pilot doesn't have, or one that sets that mark.
-- **Corrections** can move a lapse date earlier or take it away, and reminders follow at once. If a notice's date is earlier than that reminder's last one, its `replaces` has the date that the pilot was told before. Read what `correct_flight` returns, since no notice is sent if the privilege has no reminder, has no lapse date any more, or is back at the date that the pilot was last told.
-- **Moves.** For the first pilot a move is a correction, so read what it returns too. The flight stays in their list with no entries and `has_moved_away: true`. A resend for them doesn't count, and is reported if it has entries. Correcting, withdrawing or moving it under them is refused with `:moved_away`, until it's moved back. A move is also refused if the pilots are the same, the first has no such flight, or the second has that reference, even withdrawn, unless it has moved away from them.
-- **Time.** The package reads no clock. Call `fire_due` at least once a day with your local date, after logging the entries that have arrived. That date isn't checked: one that's too late sends notices early, and they aren't sent again on the right day.
-- **Actions** may use ports and wait. Put any `with` that they need outside `runs.keeping`. One that doesn't get through should `fail lapse.NotSent { reason: "…" }`. It then stays pending, the others still fire, and `fire_due` fails with `Undelivered`, which lists them. They run one at a time, so give each its own time limit: one that hangs or panics holds up all those after it.
-- **Restarts.** A tracker isn't saved, and tasks can't share one. Rebuild it from your own records, and pass `add_reminder` the `lapse_date` of that reminder's last notice as `fired_for`, or the notice is sent again. Save what `flights` lists, and log that first, before any resends, so that corrections, withdrawals and moves still stand. After a move, save both pilots' lists together. Entries with no reference aren't in that list. Log the whole history before the first `fire_due`, in as few calls as you can, since every call that adds to a logbook reads all of it. A list that was saved before flights had `has_moved_away` still loads, and its empty flights count as withdrawn.
-- **Ids** only work in the tracker that gave them out, so after a restart, use the new ones. Any other tracker refuses them as unknown. It can tell because each draws a random number, and the chance that two draw the same one is 1 in 2^51. An id that's saved, and read back as another kind, is refused as unknown too.
-- **A tracker can't be copied,** since both would send the same notices. Pass it with `edit`, and reach one in a record or a list with `edit tracker = club.tracker`.
+A call that's refused fails with a `Refusal` that says why, and changes nothing. For example, a whole list of flights is refused if one has an empty reference or an entry dated after today. All the reasons are listed under [What's proved](#whats-proved).
+
+### When a notice doesn't get through
+An action may use ports and wait. Put any `with` that it needs outside `runs.keeping`. If it can't deliver its notice, it should `fail lapse.NotSent { reason: "…" }`. That reminder stays pending and the others still fire. Then `fire_due` fails with `Undelivered`, which lists those that failed.
+
+## Correcting and moving flights
+Use `correct_flight` to replace a flight's entries. Giving it no entries withdraws the flight, and a later correction can restore it. A resend never undoes a correction.
+
+A correction can make a lapse date earlier or take it away, and the reminders follow at once. If a notice's date is earlier than that reminder's last one, its `replaces` has the date that the pilot was told before.
+
+Always read what a correction returns, because the pilot may get no notice. None is sent if the privilege has no reminder, has no lapse date any more, or is back at the date that the pilot was last told.
+
+Use `move_flight` for a flight that was logged for the wrong pilot. For the first pilot that's a correction, so read what it returns too. The flight stays in their list, with no entries and `has_moved_away: true`. A resend for them doesn't count, and is reported if it has entries. Until it's moved back, correcting, withdrawing or moving it under them is refused with `:moved_away`.
+
+## Restarting
+A tracker isn't saved, so you rebuild it from your own records.
+
+1. Save what `flights` lists for each pilot. After a move, save both pilots' lists together. A bare list can't be written as JSON, so put it in a record of your own that `is Json`.
+2. Save the `lapse_date` in each reminder's last notice.
+3. After a restart, register the pilots and privileges again, and use their new ids.
+4. **Log the saved list first,** before any resends, so that corrections, withdrawals and moves still stand. Entries with no reference aren't in that list, so log those from your own records.
+5. Pass each reminder's saved date to `add_reminder` as `fired_for`, or its notice is sent again. Only call `fire_due` once the whole history is logged.
+
+The order in step 4 matters, because a resend that differs only in `has_moved_away` isn't reported. See [Limits](#limits).
+
+This program saves Ann's flights as JSON, and then logs them to a new tracker. Yours would keep that text in a file or a database.
+
+```stet
+import club/lapse { Entry, Flight, Privilege, Requirement, Tracker }
+import json { Json }
+import runs
+import time { Date }
+
+data SavedFlights is Json { flights: List<Flight> }
+
+const today = Date { year: 2027, month: 1, day: 7 }
+
+fn remind(notice: lapse.Notice) { Console.print("Remind {notice.pilot_name}") }
+
+fn before_restart() -> Text {
+  var tracker = Tracker.new()
+  ann = tracker.add_pilot("Ann")
+  entry = Entry { date: Date { year: 2026, month: 10, day: 20 }, activity: "landing", count: 3 }
+  _ = tracker.log_flights(ann, [Flight { reference: "A", entries: [entry] }], today)
+  json.encode(SavedFlights { flights: tracker.flights(ann) })
+}
+
+fn after_restart(saved: Str, last_told: Date?) {
+  var tracker = Tracker.new()
+  landings = Requirement { activities: ["landing", "night landing"], count: 3, window: :days(90) }
+  passengers = tracker.add_privilege(Privilege { name: "passengers", requirements: [landings] })
+  ann = tracker.add_pilot("Ann")
+  _ = tracker.log_flights(ann, json.decode<SavedFlights>(saved).flights, today)
+  _ = tracker.add_reminder(ann, passengers, 14, remind, fired_for: last_told)
+
+  // Ann was told of this date before the restart, so she isn't reminded again.
+  tracker.fire_due(today)
+  if tracker.lapse_date(ann, passengers) is some(date) { Console.print("Ann lapses on {date}") }
+}
+
+fn main() {
+  runs.keeping(() => {
+    saved = before_restart()
+    after_restart(saved, Date { year: 2027, month: 1, day: 18 })
+  })
+}
+```
+
+It prints:
+
+```text
+Ann lapses on 2027-01-18
+```
+
+A list that was saved before flights had `has_moved_away` still loads, and its empty flights count as withdrawn.
 
 ## Limits
-- A correction or a move reports lapse dates alone. It doesn't report past days of currency that were lost while the lapse date stayed the same.
-- If a flight is moved and its new pilot is then removed, the first pilot can only get it back under a new reference.
+**Flights**
 - A resend that differs only in `has_moved_away` isn't reported, so log the saved list first after a restart. If a withdrawn flight gets there before the list that has it as moved away, the mark is dropped, and the flight can be corrected for that pilot again.
+- A flight counts once for one pilot, but if it's logged for two pilots, it counts for both.
+- A correction or a move reports lapse dates alone. It doesn't report past days of currency that were lost while the lapse date stayed the same.
+- A flight can't be moved to a pilot who has that reference, even withdrawn, unless it has moved away from them.
+- If a flight is moved and its new pilot is then removed, the first pilot can only get it back under a new reference.
+- Every call that adds to a logbook reads all of it, so log a long history in as few calls as you can. A call that adds nothing takes no longer for a long logbook, so you can resend flights one to a call.
+
+**Firing**
+- The date that you give `fire_due` isn't checked. One that's too late sends notices early, and they aren't sent again on the right day.
+- Actions run one at a time, so give each its own time limit. One that hangs or panics holds up all those after it, and the package doesn't catch a panic.
+
+**Trackers and ids**
+- Tasks can't share a tracker. It can't be copied either, since both copies would send the same notices. Pass it with `edit`, and reach one in a record or a list with `edit tracker = club.tracker`.
+- An id only works in the tracker that gave it out, and as the kind that it was given out as. Anywhere else it's refused as unknown. Trackers are told apart by a random number, and the chance that two draw the same one is 1 in 2^51.
+
+**Values**
+- A count is at least 1. A window or a lead is from 0 to 36,500 days, and a window of months is from 0 to 1,200. An entry is dated in the years 101 to 9898. That way, every date that's worked out fits the calendar.
+- A privilege needs at least one requirement, and a requirement at least one activity.
+- A value that breaks one of those limits panics in your own code, before the tracker can refuse it. Check outside input with `Count.of`, `Days.of`, `Months.of` and `EntryDate.of`, which return none instead.
 
 ## What's proved
+The compiler proves each of these for every input.
+
 **Lapse dates**
 - A pilot is current on the day before the lapse date, and on no day from then on. There's no lapse date exactly when there's no day on which the pilot is current.
 - A lapse date depends only on the qualifying entries, in any order, whichever flights they're in. So after a correction, it's what it would be had the logbook been right from the start.
@@ -74,8 +173,8 @@ fn main() {
 - `log_flights` adds the first flight sent with each new reference, in that order, and leaves the flights that were held as they were. It returns exactly the references that were sent with other entries, ignoring their order, each once.
 - `correct_flight` replaces one flight's entries. It returns exactly the privileges whose lapse dates changed, each once, with the right dates before and after.
 - `log` adds its entries and leaves the flights alone.
-- Logging or correcting changes one pilot's logbook, moves that pilot's reminders, and changes nothing else.
-- `move_flight` marks the flight as moved away for the first pilot, and puts its entries at the end of the second's flights, in place of any with that reference that had moved away. It never replaces one that they could correct. The move itself loses or doubles no entry. It moves those two pilots' reminders, fires none, and changes nothing else.
+- Logging or correcting changes one pilot's logbook, reschedules that pilot's reminders, and changes nothing else.
+- `move_flight` marks the flight as moved away for the first pilot, and puts its entries at the end of the second's flights, in place of any with that reference that had moved away. It never replaces one that they could correct. The move itself loses or doubles no entry. It reschedules those two pilots' reminders, fires none, and changes nothing else.
 - `move_flight` returns exactly the lapse dates that changed, each once, with the right pilot, privilege and dates.
 - A flight that has moved away from a pilot has no entries for them, and stays that way until a flight with its reference is moved to them.
 - `flights` lists every flight as it stands, in the order that they were first logged or moved there. Logging that list for a pilot with no flights restores them, along with which have moved away.
@@ -102,12 +201,14 @@ fn main() {
   - A move is to the same pilot, or to one who has that reference, unless it has moved away from them.
 - Given values that are in range, no call on a tracker panics, however long the logbook, except perhaps `fire_due`, which runs your actions.
 
-## Where the proofs stop
-- "Counts once" is proved within one pilot's logbook, and not across the club. If a flight is logged for two pilots, it counts for both.
-- The last step of firing, the two lines of `Reminder.fire`, is only tested: that it calls your action once with the notice, and passes on its failure. So is the rule that nothing else calls your action.
-- The proofs about `fire_due` hold when it returns or fails, so they don't say what's left after an action panics.
-- The proofs cover one tracker. That two trackers get different numbers, and that a restart with `fired_for` repeats no notice, is only tested.
-- Also only tested: which reason a refusal gives, the messages' words, how long a call takes, that saved ids and lists read back, and that a removed id is never given out again.
-- A value that's out of range panics in your own code, before the tracker can refuse it. That includes a count of 0, a negative lead, the year 27, and a privilege with no requirements. Check outside input with `Count.of`, `Days.of`, `Months.of` and `EntryDate.of`, which return none instead.
+## What's only tested
+- The last step of firing is only tested: that your action is called once with the notice, and that its failure is passed on. So is the rule that nothing else calls your action.
+- The proofs cover one tracker. It's only tested that two trackers get different numbers, and that a restart with `fired_for` repeats no notice.
+- Which reason a refusal gives, the messages' words and how long a call takes are only tested.
+- It's also only tested that saved ids and lists read back, and that a removed id is never given out again.
 
-The tests include random runs against a plain model that counts entries day by day, with late entries, resends, corrections, moves, failed actions, removals and restarts. test/many_flights.stet logs, resends and corrects a logbook of 100,000 flights, and moves a flight between two that long. test/replays.stet times calls that change nothing, on logbooks of 10,000 and 100,000 flights.
+Nothing says what's left after an action panics, since the proofs about `fire_due` hold when it returns or fails.
+
+The tests include random runs against a plain model that counts entries day by day, with late entries, resends, corrections, moves, failed actions, removals and restarts. Scripts log, resend, correct and move flights in logbooks of 100,000, time the calls that change nothing, and run the two programs on this page.
+
+To check it all, run `stet prove --thorough`, and then `stet test --thorough --scripts`.
